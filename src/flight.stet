@@ -34,3 +34,8 @@ pub data Flight {
   segments: List<Segment>,
   fades: List<Fade>,
 }
+
+// Returns the tick on which the drone has stopped moving and its light has stopped changing.
+pub fn Flight.last_tick(self) -> Int {
+  max(@segments.sum(segment => segment.ticks()), @fades.sum(fade => fade.ticks))
+}

@@ -19,3 +19,29 @@ pub data Color { red: u8, green: u8, blue: u8 }
 pub const dark = Color { red: 0, green: 0, blue: 0 }
 
 pub fn Color.new(red: u8, green: u8, blue: u8) -> Color { Color { red, green, blue } }
+
+// Returns the color that's part / whole of the way from this one to the other.
+pub fn Color.toward(self, other: Color, part: Int, whole: Int) -> Color {
+  require 0 <= part <= whole, whole > 0
+
+  Color(
+    mix(@red, other.red, part, whole),
+    mix(@green, other.green, part, whole),
+    mix(@blue, other.blue, part, whole),
+  )
+}
+
+fn mix(first: Int, second: Int, part: Int, whole: Int) -> u8 {
+  u8(first + (second - first) * part / whole)
+}
+
+pub fn Color.hex(self) -> Text { "#{@red.hex(2)}{@green.hex(2)}{@blue.hex(2)}" }
+
+// Writes a length in meters, or a speed in meters a second, without losing a digit.
+pub fn meters(millimeters: Int) -> Text {
+  sign = if millimeters < 0 { "-" } else { "" }
+  size = millimeters.abs()
+  "{sign}{size / millimeters_per_meter}.{(size % millimeters_per_meter).zero_pad(3)}"
+}
+
+expect [meters(0), meters(-5), meters(12_340)] == ["0.000", "-0.005", "12.340"]
