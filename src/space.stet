@@ -45,3 +45,9 @@ pub fn meters(millimeters: Int) -> Text {
 }
 
 expect [meters(0), meters(-5), meters(12_340)] == ["0.000", "-0.005", "12.340"]
+
+pub fn Point.distance_squared(self, other: Point) -> Int {
+  (@x - other.x) * (@x - other.x)
+    + (@y - other.y) * (@y - other.y)
+    + (@z - other.z) * (@z - other.z)
+}

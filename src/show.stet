@@ -1,0 +1,32 @@
+// What a designer asks for.
+import ./flight { FleetSize, TransitionTicks }
+import ./space { Color, Point }
+
+// Pictures stay within 1 km of the launch site. With these ranges, that leaves room in a flight
+// file's 2 km for launch pads, spare drones and detours.
+pub const max_picture_reach = 1_000_000
+pub const min_separation = 100
+pub const max_separation = 10_000
+
+// A position is rounded to a millimeter, which alone can look like 0.055 m/s.
+pub const min_speed = 100
+pub const max_speed = 160_000
+pub const max_hold_seconds = 3600
+
+pub type Separation = Int where min_separation <= it <= max_separation
+pub type Speed = Int where min_speed <= it <= max_speed  // in millimeters a second
+pub type HoldTicks = Int where 0 <= it < 1 << 20
+
+pub data Limits { separation: Separation, speed: Speed, climb: Speed, descent: Speed }
+
+// One colored point of a picture.
+pub data Spot { at: Point, color: Color }
+
+pub data Picture {
+  name: Text,
+  fly: TransitionTicks?,  // The time to reach it. If this is none, the planner chooses.
+  hold: HoldTicks,
+  spots: List<Spot>,
+}
+
+pub data Show { drones: FleetSize, limits: Limits, audience: Point?, pictures: List<Picture> }

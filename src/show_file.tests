@@ -1,0 +1,80 @@
+import ./space { Color }
+
+const settings = "drones 3\nseparation 1\nspeed 5\n"
+
+fn complaint(text: Str) -> Text {
+  _ = parse(text) catch mistake { return "{mistake.line}: {mistake.message}" }
+  "none"
+}
+
+test "a show with every setting" {
+  show = parse("""
+    # Two lanterns.
+    drones 2
+    separation 1.5
+    speed 8
+    climb 4
+    descent 2.5
+    audience 0 -50 1.7
+
+    picture pair
+      fly 12
+      hold 0
+      point -0.75 0 10 #ff0000
+      point 0.75 0 10 #0000ff
+    picture one
+      point 0 3 20 #ffffff
+    """)
+
+  expect show.drones == 2 and show.audience == Point(0, -50_000, 1700)
+  expect show.limits == Limits { separation: 1500, speed: 8000, climb: 4000, descent: 2500 }
+  left = Spot { at: Point(-750, 0, 10_000), color: Color(255, 0, 0) }
+  right = Spot { at: Point(750, 0, 10_000), color: Color(0, 0, 255) }
+  top = Spot { at: Point(0, 3000, 20_000), color: Color(255, 255, 255) }
+  expect show.pictures == [
+    Picture { name: "pair", fly: 384, hold: 0, spots: [left, right] },
+    Picture { name: "one", fly: none, hold: 160, spots: [top] },
+  ]
+}
+
+test "climb and descent default to the speed" {
+  limits = parse("\u{feff}{settings}picture a\r\npoint 0 0 5 #ffffff\r\n").limits
+  expect limits.climb == 5000 and limits.descent == 5000
+}
+
+test "mistakes in the settings" {
+  expect complaint("") == "1: the show has no pictures"
+  expect complaint("drones 0") == "1: drones must be a whole number from 1 to 4000"
+  expect complaint("drones") == "1: drones is missing"
+  expect complaint("drones 1 2") == "1: unexpected '2'"
+  expect complaint("speed 5\n\nspeed 6") == "3: speed is set twice"
+  expect complaint("wind 3") == "1: 'wind' isn't a setting"
+  expect complaint("separation {each("0.099", "10.001", "1.0001", "wide")}")
+    == "1: separation must be from 0.100 to 10.000, with at most 3 decimals"
+  expect complaint("drones 1\nspeed 1\npicture a")
+    == "3: separation must be set before the first picture"
+  expect complaint("drones 1\nseparation 0.5\nspeed 8.001\npicture a")
+    == "4: with this separation, speed can be at most 8.000"
+}
+
+test "mistakes in a picture" {
+  start = "{settings}picture a\n"
+  expect complaint(start) == "4: a has no points"
+  expect complaint("{start}picture b") == "4: a has no points"
+  expect complaint("{settings}picture ../a") == "4: a name has up to 64 letters, digits, - and _"
+  expect complaint("{start}speed 3") == "5: 'speed' can't be used in a picture"
+  expect complaint("{start}hold 1\nhold 1") == "6: hold is set twice"
+  expect complaint("{start}fly 1") == "5: fly must be a whole number from 2 to 600"
+  expect complaint("{start}point 0 0 -1 #ffffff")
+    == "5: z must be from 0.000 to 1000.000, with at most 3 decimals"
+  expect complaint("{start}point 0 0 1 red") == "5: a color is written like #ff8800"
+}
+
+test "a picture that no fleet could fly" {
+  start = "{settings}picture a\npoint 0 0 5 #ffffff\npoint 0 0 6 #ffffff\n"
+  expect complaint("{start}point 0.6 0.8 5 #ffffff") == "none"
+  expect complaint("{start}point 0.6 0.799 5 #ffffff")
+    == "7: a point is 0.999 m from one on line 5, and the separation is 1.000 m"
+  expect complaint("{start}point 0 0 7 #ffffff\npoint 0 0 8 #ffffff")
+    == "8: a has more points than there are drones"
+}
