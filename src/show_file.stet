@@ -1,4 +1,5 @@
 // Reads a show from its text, which README.md describes.
+import ./drawing { Pen }
 import ./flight { FleetSize, max_drones, max_transition_ticks }
 import ./show {
   Limits, Picture, Separation, Show, Speed, Spot, max_hold_seconds, max_separation, max_speed,
@@ -91,6 +92,7 @@ type Draft {
   line: Int,
   picture: Picture,
   spot_lines: List<Int> = [],
+  pen: Pen = Pen(),
   seen: Set<Text> = Set(),
 }
 
@@ -115,8 +117,10 @@ fn Draft.read(edit self, keyword: Str, edit words: Words) {
       allow_once(edit @seen, keyword, words)
       @picture.hold = words.whole(keyword, 0, max_hold_seconds) * ticks_per_second
     }
-    "point" => @add(Spot { at: words.point(), color: words.color() }, words)
-    else => fail words.mistake("'{keyword}' can't be used in a picture")
+    else => {
+      spots = @pen.draw(keyword, edit words)
+      for spot in spots { @add(spot, words) }
+    }
   }
 }
 
