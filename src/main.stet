@@ -20,7 +20,7 @@ fn trace_flight(path: Path) {
     fail BadInput { message: "{path}: {damage.message}" }
   }
 
-  var player = Player(flight), light = Light(flight)
+  var player = Player(flight.start, flight.segments), light = Light(flight)
   io.with_stdout(add => {
     add("tick,x,y,z,color\n")
     for tick in 0..=flight.last_tick() {

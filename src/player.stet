@@ -1,6 +1,6 @@
 // Plays a flight's path by integer forward differencing. Each tick is three additions for each
 // axis, and nothing is rounded until a position is read, so no error can build up.
-import ./flight { Curve, Flight, Segment, max_curve_power }
+import ./flight { Curve, Segment, max_curve_power }
 import ./space { Coordinate, Point }
 
 // A curve's parameter runs from 0 to `whole` in equal steps. So its value is always a whole number
@@ -50,7 +50,9 @@ pub type Player {
   upcoming: [Segment],
 }
 
-pub fn Player.new(flight: Flight) -> Player { Player.hovering(flight.start, 0, flight.segments) }
+pub fn Player.new(start: Point, segments: [Segment]) -> Player {
+  Player.hovering(start, 0, segments)
+}
 
 fn Player.hovering(at: Point, ticks_left: Size, upcoming: [Segment]) -> Player {
   Player {

@@ -8,10 +8,6 @@ fn bezier(p: [Int], tick: Int, ticks: Int) -> Int {
   (2 * sum + ticks.pow(3)).floor_div(2 * ticks.pow(3))
 }
 
-fn flight_of(start: Point, segments: [Segment]) -> Flight {
-  Flight { drone: 1, transitions: [], start, segments, fades: [] }
-}
-
 fn expect_to_follow(edit player: Player, start: Point, curve: Curve) {
   points = [start, curve.first_control, curve.second_control, curve.end]
   ticks = 2.pow(curve.power)
@@ -34,8 +30,7 @@ test "a player follows the formula on every tick" (start: Point, steps: List<(Cu
     if pause is some(ticks) { segments.push(:hover(ticks)) }
   }
 
-  flight = flight_of(start, segments)
-  var player = Player(flight), last = start
+  var player = Player(start, segments), last = start
   expect player.position() == start
   for (curve, pause) in steps {
     expect_to_follow(edit player, last, curve)
@@ -54,7 +49,7 @@ test "the wildest curve plays at every length" {
   high = Point(1 << 21, -(1 << 21), 1 << 21)
   low = Point(-(1 << 21), 1 << 21, -(1 << 21))
   curve = Curve { power: each(0..=8), first_control: low, second_control: high, end: low }
-  flight = flight_of(high, [:curve(curve)])
-  var player = Player(flight)
+  segments: List<Segment> = [:curve(curve)]
+  var player = Player(high, segments)
   expect_to_follow(edit player, high, curve)
 }

@@ -51,3 +51,35 @@ pub fn Point.distance_squared(self, other: Point) -> Int {
     + (@y - other.y) * (@y - other.y)
     + (@z - other.z) * (@z - other.z)
 }
+
+// A difference between two points.
+pub data Vector { x: Int, y: Int, z: Int }
+
+pub const no_offset = Vector { x: 0, y: 0, z: 0 }
+
+pub fn Vector.new(x: Int, y: Int, z: Int) -> Vector { Vector { x, y, z } }
+
+pub fn Vector.plus(self, other: Vector) -> Vector {
+  Vector(@x + other.x, @y + other.y, @z + other.z)
+}
+
+pub fn Vector.length_squared(self) -> Int { @x * @x + @y * @y + @z * @z }
+
+// Multiplies by part / whole, and rounds halves up.
+pub fn Vector.scaled(self, part: Int, whole: Int) -> Vector {
+  require whole > 0
+
+  Vector(
+    (2 * @x * part + whole).floor_div(2 * whole),
+    (2 * @y * part + whole).floor_div(2 * whole),
+    (2 * @z * part + whole).floor_div(2 * whole),
+  )
+}
+
+pub fn Point.plus(self, offset: Vector) -> Point {
+  Point(@x + offset.x, @y + offset.y, @z + offset.z)
+}
+
+pub fn Point.minus(self, other: Point) -> Vector {
+  Vector(@x - other.x, @y - other.y, @z - other.z)
+}
