@@ -1,0 +1,131 @@
+// Adds delays and detours to routes that come too close, by local search. A drone that crowds
+// another tries small changes first, and keeps whichever leaves it least crowded.
+import random { Rng }
+import ./airspace { Airspace, Stretch, play }
+import ./route { Route }
+import ./show { Limits }
+import ./space { Vector }
+
+const delays_per_turn = 6
+const detours_per_turn = 26
+
+// The search gives up once this many rounds have failed to clear a tenth of the crowded drones.
+const patience = 10
+
+// A detour strays at most this many separations from the first route, along each axis.
+const widest_detour = 6
+
+type Search {
+  limits: Limits,
+  first_routes: List<Route>,
+  airspace: Airspace,
+  rng: Rng,
+  path: List<Stretch> = [],  // scratch space
+}
+
+// Returns whether the routes now all keep the separation. They have to be equally long.
+pub fn untangle(edit routes: [Route], limits: Limits) -> Bool {
+  require not routes.is_empty()
+
+  // The seed is fixed, so a show always gets the same plan.
+  var search = Search {
+    limits,
+    first_routes: routes,
+    airspace: Airspace(routes.size, routes[0].beats, limits.separation),
+    rng: random.new(1),
+  }
+
+  for drone, route in routes { search.place(drone, route) }
+
+  // Of any two drones that are too close, at least one is a suspect.
+  var suspects = List.filled_by(routes.size, drone => Size(drone))
+  var to_beat = routes.size, idle_rounds = 0, round = 0
+  loop {
+    var stuck = Set<Size>()
+    for drone in suspects {
+      crowded = search.improve(drone, edit routes[drone], round)
+      if not crowded.is_empty() { stuck.extend(crowded + [drone]) }
+    }
+
+    if stuck.is_empty() { return true }
+    idle_rounds += 1
+    if stuck.size <= to_beat { (to_beat, idle_rounds) = (stuck.size * 9 / 10, 0) }
+    if idle_rounds == patience { return false }
+
+    suspects = stuck.keys()
+    search.rng.shuffle(edit suspects)
+    round += 1
+  }
+}
+
+fn Search.place(edit self, drone: Size, route: Route) {
+  _ = play(route, @limits, edit @path)
+  @airspace.place(drone, @path)
+}
+
+// Gives one drone its turn, and returns the drones that it then still crowds.
+fn Search.improve(edit self, drone: Size, edit route: Route, round: Int) -> List<Size> {
+  var crowded = List<Size>()
+  _ = play(route, @limits, edit @path)
+  var least = @airspace.crowding(drone, @path, Int.max_value(), edit crowded)
+  if least == 0 { return crowded }
+
+  for attempt in 0..delays_per_turn + detours_per_turn {
+    candidate = if attempt < delays_per_turn {
+      @retimed(route)
+    } else {
+      @detoured(route, @first_routes[drone], attempt - delays_per_turn + 4 * round)
+    }
+
+    if not play(candidate, @limits, edit @path) { continue }
+    var met = List<Size>()
+    crowding = @airspace.crowding(drone, @path, least, edit met)
+    if crowding < least {
+      (route, least, crowded) = (candidate, crowding, met)
+      @airspace.place(drone, @path)
+      if least == 0 { break }
+    }
+  }
+
+  crowded
+}
+
+// Shifts when the main trip begins and ends, each by up to a quarter of the transition.
+fn Search.retimed(edit self, route: Route) -> Route {
+  shift = route.beats.ceil_div(4)
+  shortest = min(route.trip, shift)
+  begins = (route.delay + @rng.between(-shift, shift)).clamp(0, route.beats - shortest)
+  ends =
+    (route.delay + route.trip + @rng.between(-shift, shift)).clamp(begins + shortest, route.beats)
+  Route { ..route, delay: begins, trip: ends - begins }
+}
+
+// Moves the main trip aside, at one end or both, by up to half a separation at first. As the
+// boldness grows, that rises to three separations.
+fn Search.detoured(edit self, route: Route, first: Route, boldness: Int) -> Route {
+  reach = @rng.between(1, @limits.separation * min(8 + boldness, 48) / 16)
+  nudge =
+    Vector(@rng.between(-reach, reach), @rng.between(-reach, reach), @rng.between(-reach, reach))
+
+  var changed = if @rng.below(4) == 0 { @retimed(route) } else { route }
+  which = @rng.below(4)
+  if which != 0 {
+    changed.start_aside = @near(first.start_aside, route.start_aside.plus(nudge))
+  }
+
+  if which != 1 {
+    changed.end_aside = @near(first.end_aside, route.end_aside.plus(nudge))
+  }
+
+  changed.ramp = @rng.between(route.beats.ceil_div(8), route.beats.ceil_div(2))
+  changed
+}
+
+fn Search.near(self, center: Vector, aside: Vector) -> Vector {
+  widest = widest_detour * @limits.separation
+  Vector(
+    aside.x.clamp(center.x - widest, center.x + widest),
+    aside.y.clamp(center.y - widest, center.y + widest),
+    aside.z.clamp(center.z - widest, center.z + widest),
+  )
+}

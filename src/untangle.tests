@@ -1,0 +1,45 @@
+import ./helpers { can_be_flown, usual_limits }
+import ./space { Point, no_offset }
+
+fn straight(start: Point, end: Point) -> Route {
+  Route { start, end, beats: 16, delay: 0, trip: 16 }
+}
+
+test "routes that are already clear are left alone" {
+  given = [0, 1000].map(y => straight(Point(0, y, 0), Point(8000, y, 5000)))
+  var routes = copy given
+  expect untangle(edit routes, usual_limits) and routes == given
+}
+
+test "a delay lets one drone cross behind another" {
+  var routes = [
+    straight(Point(-6000, 0, 5000), Point(6000, 0, 5000)),
+    straight(Point(0, -6000, 5000), Point(0, 6000, 5000)),
+  ]
+
+  expect not can_be_flown(routes, usual_limits)
+  expect untangle(edit routes, usual_limits) and can_be_flown(routes, usual_limits)
+  expect routes.all(route => route.start_aside == no_offset and route.end_aside == no_offset)
+}
+
+test "drones that swap places on the ground take a detour, and not under it" {
+  left = Point(-3000, 0, 0)
+  right = Point(3000, 0, 0)
+  var routes = [straight(left, right), straight(right, left)]
+  expect untangle(edit routes, usual_limits) and can_be_flown(routes, usual_limits)
+}
+
+test "eight drones cross through one point" {
+  var routes = List<Route>()
+  for corner in 0..8 {
+    (x, y, z) = (corner % 2 * 4000, corner / 2 % 2 * 4000, corner / 4 * 4000)
+    routes.push(straight(Point(x, y, z), Point(4000 - x, 4000 - y, 4000 - z)))
+  }
+
+  expect untangle(edit routes, usual_limits) and can_be_flown(routes, usual_limits)
+}
+
+test "the search gives up on drones that end in one place" {
+  var routes = [-2000, 2000].map(x => straight(Point(x, 0, 5000), Point(0, 0, 5000)))
+  expect not untangle(edit routes, usual_limits)
+}
