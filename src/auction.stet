@@ -15,7 +15,7 @@ expect cost_scale > max_drones
 
 type Lane = i32 where -max_coordinate <= it <= max_coordinate
 
-// Prices differ by at most a few times the largest cost, which is under 2^58.
+// Prices differ by at most a few times the largest cost, which is under 2^60.
 type Price = Int where 0 <= it <= 1 << 62
 
 type Market {

@@ -53,7 +53,7 @@ test "numbers that are out of range are refused" {
   expect unpack(sealed([1, 0, 0, 0, 0, 0, 0])).drone == 1
   expect unpack(sealed([0, 0, 0, 0, 0, 0, 0])) fails :out_of_range
   expect unpack(sealed([1, 1, 0, 0, 0, 0, 0, 0])) fails :out_of_range
-  expect unpack(sealed([1, 0, 0x82, 0x80, 0x80, 2, 0, 0, 0, 0])) fails :out_of_range
+  expect unpack(sealed([1, 0, 0x82, 0x80, 0x80, 4, 0, 0, 0, 0])) fails :out_of_range
   expect unpack(sealed([1, 0, 0, 0, 0, 1, 0x89, 0x80, 0x40, 0])) fails :out_of_range
   expect unpack(sealed([1, 0, 0, 0, 0, 0, 1, 0, 9, 9, 9])) fails :out_of_range
 }

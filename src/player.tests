@@ -46,8 +46,8 @@ test "a player follows the formula on every tick" (start: Point, steps: List<(Cu
 }
 
 test "the wildest curve plays at every length" {
-  high = Point(1 << 21, -(1 << 21), 1 << 21)
-  low = Point(-(1 << 21), 1 << 21, -(1 << 21))
+  high = Point(1 << 22, -(1 << 22), 1 << 22)
+  low = Point(-(1 << 22), 1 << 22, -(1 << 22))
   curve = Curve { power: each(0..=8), first_control: low, second_control: high, end: low }
   segments: List<Segment> = [:curve(curve)]
   var player = Player(high, segments)

@@ -3,7 +3,7 @@ import ./flight { FleetSize, TransitionTicks }
 import ./space { Color, Point }
 
 // Pictures stay within 1 km of the launch site. With these ranges, that leaves room in a flight
-// file's 2 km for launch pads, spare drones and detours.
+// file's 4 km for launch pads, spare drones and detours.
 pub const max_picture_reach = 1_000_000
 pub const min_separation = 100
 pub const max_separation = 10_000

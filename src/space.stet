@@ -4,8 +4,8 @@
 pub const ticks_per_second = 32
 pub const millimeters_per_meter = 1000
 
-// A flight file can describe anything within about 2 km of the launch site.
-pub const max_coordinate = 1 << 21
+// A flight file can describe anything within about 4 km of the launch site.
+pub const max_coordinate = 1 << 22
 
 pub type Coordinate = Int where -max_coordinate <= it <= max_coordinate
 
@@ -83,3 +83,20 @@ pub fn Point.plus(self, offset: Vector) -> Point {
 pub fn Point.minus(self, other: Point) -> Vector {
   Vector(@x - other.x, @y - other.y, @z - other.z)
 }
+
+// The smallest box that holds some points.
+pub data Bounds { low: Point, high: Point }
+
+pub fn Bounds.of(points: [Point]) -> Bounds {
+  require not points.is_empty()
+
+  var low = points[0], high = points[0]
+  for point in points {
+    low = Point(min(low.x, point.x), min(low.y, point.y), min(low.z, point.z))
+    high = Point(max(high.x, point.x), max(high.y, point.y), max(high.z, point.z))
+  }
+
+  Bounds { low, high }
+}
+
+pub fn Bounds.center(self) -> Point { @low.plus(@high.minus(@low).scaled(1, 2)) }

@@ -1,0 +1,137 @@
+// Plans the flight from one formation to the next.
+//
+// The auction says who goes where, and drones fly straight there in step, apart from those that
+// need a delay or a detour. If the formations are too tight for that, they swell before the trip
+// and shrink after it. Swelling doesn't change which matching is best, so once their spacing is √2
+// separations, the straight trips can't come too close.
+import ./auction
+import ./flight { TransitionTicks, max_transition_ticks }
+import ./route { Route, beats_needed, beats_per_second, ticks_per_beat }
+import ./show { Limits }
+import ./space { Bounds, Point, Vector, no_offset }
+import ./untangle { untangle }
+
+const max_beats = max_transition_ticks / ticks_per_beat
+
+// Even a short move takes this long, so that it doesn't look like a twitch.
+const min_trip_beats = 2 * beats_per_second
+const min_ramp_beats = beats_per_second
+
+// The spacings to swell to, as percentages of the separation, in the order that they're tried. The
+// last has room for √2 and for rounding, even at the smallest separation.
+const no_swelling = 100
+const sure_swelling = 150
+const swellings = [no_swelling, 120, sure_swelling]
+
+// What the planner did, for the designer. It's no evidence that the routes are safe.
+pub data Summary {
+  delayed: Int,
+  detoured: Int,
+  swells: Bool,
+  sure_seconds: Int,  // This long is enough to solve the transition.
+}
+
+// Each route starts at the place with the same index, and ends at the one that `destinations`
+// gives.
+pub data Transition { destinations: List<Size>, routes: List<Route>, summary: Summary }
+
+// If no way fits in the time, this returns the last one that it tried, for the audit to refuse.
+pub fn plan(starts: [Point], ends: [Point], limits: Limits, fly: TransitionTicks?) -> Transition {
+  destinations = auction.assign(starts, ends)
+  matched = destinations.map(index => ends[index])
+  sure_beats = Outline(starts, matched, limits, sure_swelling).beats()
+
+  var routes = List<Route>(), untouched = List<Route>(), swells = false
+  for swelling in swellings {
+    outline = Outline(starts, matched, limits, swelling)
+    beats = if fly is some(ticks) { ticks / ticks_per_beat } else { outline.relaxed_beats() }
+    if swelling != no_swelling and outline.beats() > beats { continue }
+
+    swells = outline.lead + outline.tail > 0
+    untouched = outline.routes(beats)
+    routes = untouched
+    if untangle(edit routes, limits) { break }
+  }
+
+  var delayed = 0, detoured = 0
+  for index, route in routes {
+    first = untouched[index]
+    if route.start_aside != first.start_aside or route.end_aside != first.end_aside {
+      detoured += 1
+    } else if route != first {
+      delayed += 1
+    }
+  }
+
+  summary = Summary {
+    delayed,
+    detoured,
+    swells,
+    sure_seconds: sure_beats.ceil_div(beats_per_second),
+  }
+
+  Transition { destinations, routes, summary }
+}
+
+// The moves that all drones make in step, and the beats that each kind needs.
+type Outline {
+  starts: [Point],
+  ends: [Point],
+  start_asides: List<Vector>,
+  end_asides: List<Vector>,
+  lead: Int,  // to swell
+  trip: Int,
+  tail: Int,  // to shrink
+}
+
+fn Outline.new(starts: [Point], ends: [Point], limits: Limits, swelling: Int) -> Outline {
+  spacing = limits.separation * swelling / 100
+  start_asides = swell(starts, spacing)
+  end_asides = swell(ends, spacing)
+
+  var trip = min_trip_beats, ramp = min_ramp_beats
+  for i, start in starts {
+    main_offset = ends[i].plus(end_asides[i]).minus(start.plus(start_asides[i]))
+    trip = max(trip, beats_needed(main_offset, limits))
+    ramp = max(ramp, beats_needed(start_asides[i], limits))
+    ramp = max(ramp, beats_needed(end_asides[i].scaled(-1, 1), limits))
+  }
+
+  lead = if start_asides.all(aside => aside == no_offset) { 0 } else { ramp }
+  tail = if end_asides.all(aside => aside == no_offset) { 0 } else { ramp }
+  Outline { starts, ends, start_asides, end_asides, lead, trip, tail }
+}
+
+fn Outline.beats(self) -> Int { @lead + @trip + @tail }
+
+// Adds some slack, so that even the drone with the longest trip can take a delay or a detour.
+fn Outline.relaxed_beats(self) -> Int {
+  min((@beats() + @trip / 8).round_up(beats_per_second), max_beats)
+}
+
+fn Outline.routes(self, beats: Int) -> List<Route> {
+  List.filled_by(@starts.size, i => Route {
+    start: @starts[i],
+    end: @ends[i],
+    beats,
+    delay: @lead,
+    trip: beats - @lead - @tail,
+    ramp: max(max(@lead, @tail), 1),
+    start_aside: @start_asides[i],
+    end_aside: @end_asides[i],
+  })
+}
+
+// Returns how far each place has to move for the formation to have this spacing. It swells from the
+// middle of its base, so nothing moves down.
+fn swell(places: [Point], spacing: Int) -> List<Vector> {
+  var closest = spacing * spacing
+  for index, place in places {
+    for other in places[..index] { closest = min(closest, place.distance_squared(other)) }
+  }
+
+  present = closest.isqrt()
+  bounds = Bounds.of(places)
+  base = Point { ..bounds.center(), z: bounds.low.z }
+  places.map(place => place.minus(base).scaled(spacing - present, present))
+}

@@ -1,0 +1,68 @@
+import random
+import ./helpers { can_be_flown, usual_limits }
+
+// Returns a block of places, with x changing fastest and then y.
+fn block(width: Int, depth: Int, height: Int, spacing: Int) -> List<Point> {
+  List.filled_by(
+    width * depth * height,
+    i => Point(i % width * spacing, i / width % depth * spacing, i / (width * depth) * spacing),
+  )
+}
+
+fn expect_solved(transition: Transition, starts: [Point], ends: [Point]) {
+  expect can_be_flown(transition.routes, usual_limits)
+  expect transition.destinations.sorted() == List.filled_by(ends.size, i => Size(i))
+  for i, route in transition.routes {
+    expect route.start == starts[i] and route.end == ends[transition.destinations[i]]
+  }
+}
+
+test "roomy formations need no delay or detour" {
+  (starts, ends) = (block(6, 4, 1, 1500), block(3, 1, 8, 1500))
+  transition = plan(starts, ends, usual_limits, none)
+  expect_solved(transition, starts, ends)
+  expect transition.summary is Summary { delayed: 0, detoured: 0, swells: false, .. }
+}
+
+test "tighter ones need some, and take the time that's asked for" {
+  (starts, ends) = (block(12, 1, 2, 1100), block(4, 1, 6, 1100))
+  transition = plan(starts, ends, usual_limits, 6 * 32)
+  expect_solved(transition, starts, ends)
+  expect transition.routes.all(route => route.beats == 12)
+  expect transition.summary.detoured > 0 and not transition.summary.swells
+}
+
+test "solid blocks with no room at all swell" {
+  set_time_limit(120s)
+  (starts, ends) = (block(3, 4, 4, 1000), block(8, 3, 2, 1000))
+  transition = plan(starts, ends, usual_limits, none)
+  expect_solved(transition, starts, ends)
+  expect transition.summary.swells
+}
+
+test "too little time gives routes that can't be flown, and a time that's enough" {
+  (starts, ends) = (block(12, 1, 1, 1000), block(1, 1, 12, 1000))
+  hurried = plan(starts, ends, usual_limits, 2 * 32)
+  expect not can_be_flown(hurried.routes, usual_limits)
+  expect_solved(plan(starts, ends, usual_limits, hurried.summary.sure_seconds * 32), starts, ends)
+}
+
+// Every point is exactly a separation from its neighbors, or further.
+fn tight_formation(edit rng: random.Rng, spacing: Int) -> List<Point> {
+  rng.sample(block(3, rng.between(1, 3), 4, spacing), 10)
+}
+
+test "full swelling keeps the limits with no search at all" (seed: u32, is_smallest: Bool) {
+  var rng = random.new(seed)
+  limits = Limits { ..usual_limits, separation: if is_smallest { 100 } else { 1000 } }
+  starts = tight_formation(edit rng, limits.separation)
+  ends = tight_formation(edit rng, limits.separation)
+  matched = auction.assign(starts, ends).map(index => ends[index])
+  outline = Outline(starts, matched, limits, sure_swelling)
+  expect can_be_flown(outline.routes(outline.beats()), limits)
+}
+
+test "a lone drone that stays put" {
+  here = [Point(0, 0, 0)]
+  expect plan(here, here, usual_limits, none).routes[0].segments() == [:hover(64)]
+}
