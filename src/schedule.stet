@@ -1,0 +1,73 @@
+// Unpacks a fleet's flight files, and lines them up with the show that they're meant to fly.
+import ./flight { Flight }
+import ./flight_file { Damage }
+import ./formation
+import ./show { Show, Spot }
+
+// A transition, and then the picture that it leads to, which is held from `arrival` to `end`,
+// including both. The landing is a scene too, and its picture is the dark launch pads.
+pub data Scene { name: Text, departure: Size, arrival: Size, end: Size, spots: List<Spot> }
+
+// Why a drone's file can't be played as part of the show.
+pub data Misfit { drone: Int, message: Text }
+
+pub data Performance { flights: List<Flight>, pads: List<Spot>, scenes: List<Scene> }
+
+// `files` has each drone's file, in order.
+pub fn load(show: Show, files: [List<u8>]) -> Performance fails Misfit {
+  require files.size == show.drones
+
+  var flights = List<Flight>()
+  for index, file in files {
+    flight = flight_file.unpack(file) catch Damage(damage) {
+      fail Misfit { drone: index + 1, message: damage.message }
+    }
+
+    if flight.drone != index + 1 {
+      fail Misfit { drone: index + 1, message: "it's the flight of drone {flight.drone}" }
+    }
+
+    flights.push(flight)
+  }
+
+  pads = formation.launch_pads(show.drones, show.limits.separation)
+  scenes = lay_out(show, flights[0], pads)
+  for flight in flights {
+    if flight.transitions != flights[0].transitions {
+      fail Misfit { drone: flight.drone, message: "its timing isn't the same as drone 1's" }
+    }
+
+    // A longer flight would go on after the last tick that's checked.
+    if flight.last_tick() != scenes[scenes.size - 1].end {
+      fail Misfit { drone: flight.drone, message: "it doesn't last as long as the show" }
+    }
+  }
+
+  Performance { flights, pads, scenes }
+}
+
+// The show says how long each picture is held, and the flights how long it takes to reach.
+fn lay_out(show: Show, flight: Flight, pads: [Spot]) -> List<Scene> {
+  if flight.transitions.size != show.pictures.size + 1 {
+    fail Misfit { drone: flight.drone, message: "it's for a different number of pictures" }
+  }
+
+  var scenes = List<Scene>(), departure: Size = 0
+  for index, picture in show.pictures {
+    if picture.fly is some(ticks) and ticks != flight.transitions[index] {
+      fail Misfit {
+        drone: flight.drone,
+        message: "it takes the wrong time to reach {picture.name}",
+      }
+    }
+
+    arrival = departure + flight.transitions[index]
+    end = arrival + picture.hold
+    scenes.push(Scene { name: picture.name, departure, arrival, end, spots: picture.spots })
+    departure = end
+  }
+
+  arrival = departure + flight.transitions[show.pictures.size]
+  scenes.push(Scene { name: "landing", departure, arrival, end: arrival, spots: pads })
+  scenes
+}
