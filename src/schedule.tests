@@ -31,7 +31,7 @@ test "packed flights play in lockstep to the show's schedule" {
   performance = load(small_show(), planner.plan(small_show()).flights.map(flight_file.pack))
   expect performance.scenes.map(
     scene => "{scene.name} {scene.departure} {scene.arrival} {scene.end}"
-  ) == ["dot 0 128 160", "landing 160 256 256"]
+  ) == ["dot 0 128 160", "landing 160 224 224"]
 
   var fleet = Fleet(performance.flights)
   expect fleet.positions == performance.pads.map(pad => pad.at)

@@ -1,0 +1,108 @@
+// Decides whether a show is accepted. It sees only the show and the packed flight files, and trusts
+// nothing that the planner says.
+import ./findings { Fault, Finding, note }
+import ./fleet { Fleet }
+import ./flight { Flight }
+import ./proximity { Watch }
+import ./schedule { Performance, Scene }
+import ./show { Limits, Show, Spot }
+import ./space { Point, Vector, dark, ticks_per_second }
+
+pub data Verdict { performance: Performance, findings: List<Finding> }
+
+pub fn Verdict.is_accepted(self) -> Bool { @findings.is_empty() }
+
+pub fn audit(show: Show, files: [List<u8>]) -> Verdict {
+  require files.size == show.drones
+
+  performance = schedule.load(show, files)
+  findings =
+    check_motion(performance.flights, performance.scenes, show.limits) + check_pictures(performance)
+  Verdict { performance, findings }
+}
+
+fn check_motion(flights: [Flight], scenes: [Scene], limits: Limits) -> List<Finding> {
+  var findings = List<Finding>(), fleet = Fleet(flights), watch = Watch(limits.separation)
+  var before = copy fleet.positions
+  for tick in 0..=scenes[scenes.size - 1].end {
+    fleet.advance_to(tick)
+    scene = scenes.partition_point(each => each.end < tick)
+    if watch.closest_miss(fleet.positions) is some(miss) {
+      note(edit findings, Finding { scene, tick, fault: :near_miss(miss) })
+    }
+
+    for drone, at in fleet.positions {
+      step = at.minus(before[drone])
+      if not is_allowed(step, limits) {
+        note(edit findings, Finding { scene, tick, fault: :speeding(drone, step) })
+      }
+
+      if at.z < 0 {
+        note(edit findings, Finding { scene, tick, fault: :underground(drone, -at.z) })
+      }
+    }
+
+    before.copy_from(fleet.positions)
+  }
+
+  findings
+}
+
+fn is_allowed(step: Vector, limits: Limits) -> Bool {
+  step.length_squared() * ticks_per_second * ticks_per_second <= limits.speed * limits.speed
+    and -limits.descent <= step.z * ticks_per_second <= limits.climb
+}
+
+fn check_pictures(performance: Performance) -> List<Finding> {
+  var findings = List<Finding>(), fleet = Fleet(performance.flights)
+  if picture_fault(fleet, performance.pads, cast(fleet, performance.pads)) is some(fault) {
+    note(edit findings, Finding { scene: 0, tick: 0, fault })
+  }
+
+  for index, scene in performance.scenes {
+    fleet.advance_to(scene.arrival)
+    roles = cast(fleet, scene.spots)
+    for tick in scene.arrival..=scene.end {
+      fleet.advance_to(tick)
+      if picture_fault(fleet, scene.spots, roles) is some(fault) {
+        note(edit findings, Finding { scene: index, tick, fault })
+      }
+    }
+  }
+
+  findings
+}
+
+// Which drone is on each point as a picture begins, and which point each drone is on. They're only
+// where to look, so a wrong one can't get a picture accepted.
+data Roles { drones: List<Size?>, spots: List<Size?> }
+
+fn cast(fleet: Fleet, spots: [Spot]) -> Roles {
+  var drone_at = Map<Point, Size>()
+  for drone, at in fleet.positions { drone_at[at] = drone }
+
+  var roles = Roles { drones: [], spots: List.filled(fleet.positions.size, none) }
+  for index, spot in spots {
+    found = drone_at.get(spot.at)
+    roles.drones.push(found)
+    if found is some(drone) { roles.spots[drone] = index }
+  }
+
+  roles
+}
+
+fn picture_fault(fleet: Fleet, spots: [Spot], roles: Roles) -> Fault? {
+  for index, spot in spots {
+    drone = roles.drones[index] else return :unfilled(spot)
+    if fleet.positions[drone] != spot.at or fleet.color(drone) != spot.color {
+      return :unfilled(spot)
+    }
+  }
+
+  for drone, at in fleet.positions {
+    if roles.spots[drone] is some(index) and spots[index].at == at { continue }
+    if fleet.color(drone) != dark { return :stray_light(drone) }
+  }
+
+  none
+}

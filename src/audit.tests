@@ -1,0 +1,102 @@
+// These flights are written by hand, so that the audit is tested apart from the planner.
+import ./flight { Curve, Fade, Segment }
+import ./flight_file
+import ./proximity { NearMiss }
+import ./show { Picture }
+import ./space { Color }
+
+const red = Color(255, 0, 0)
+
+// Two drones stand on their pads, and the first is the whole picture from tick 64 to tick 96. The
+// limits come to 250, 125 and 100 mm in a tick.
+const pads = [Point(-1000, -1000, 0), Point(1000, -1000, 0)]
+const star = Spot { at: pads[0], color: red }
+
+const still_show = Show {
+  drones: 2,
+  limits: Limits { separation: 1000, speed: 8000, climb: 4000, descent: 3200 },
+  audience: none,
+  pictures: [Picture { name: "star", fly: none, hold: 32, spots: [star] }],
+}
+
+// Returns a flight that's on its pad and dark, apart from the ticks that are given.
+fn flight_with(drone: Size, moves: [(Int, Vector)], lights: [(Int, Color)]) -> Flight {
+  var segments = List<Segment>(), fades = List<Fade>()
+  for tick in 1..=160 {
+    at = pads[drone].plus(Map.of_pairs(moves).get(tick) else Vector(0, 0, 0))
+    segments.push(:curve(Curve { power: 0, first_control: at, second_control: at, end: at }))
+    fades.push(Fade { ticks: 1, color: Map.of_pairs(lights).get(tick) else dark })
+  }
+
+  Flight { drone: drone + 1, transitions: [64, 64], start: pads[drone], segments, fades }
+}
+
+fn lit(first: Int, last: Int) -> List<(Int, Color)> {
+  List.filled_by(last - first + 1, i => (first + i, red))
+}
+
+fn faults(first: Flight, second: Flight) -> List<(Int, Int, Fault)> {
+  verdict = audit(still_show, [flight_file.pack(first), flight_file.pack(second)])
+  expect verdict.is_accepted() == verdict.findings.is_empty()
+  verdict.findings.map(finding => (finding.scene, finding.tick, finding.fault))
+}
+
+fn faults_of_spare(moves: [(Int, Vector)]) -> List<(Int, Int, Fault)> {
+  faults(flight_with(0, [], lit(64, 96)), flight_with(1, moves, []))
+}
+
+// The spare drone slides up to the other, comes `gap` from it on one tick, and slides back.
+fn approach(tick: Int, gap: Int) -> List<(Int, Vector)> {
+  List.filled_by(11, i => (tick - 5 + i, Vector(gap - 2000 + 190 * (i - 5).abs(), 0, 0)))
+}
+
+test "a near miss of one millimeter on one tick is found, in its scene" {
+  (scene, tick) = each((0, 6), (0, 80), (0, 96), (1, 97), (1, 154))
+  expect faults_of_spare(approach(tick, 1000)) == []
+  miss = NearMiss { first: 0, second: 1, distance_squared: 999 * 999 }
+  expect faults_of_spare(approach(tick, 999)) == [(scene, tick, :near_miss(miss))]
+}
+
+test "each scene keeps its worst near miss" {
+  found =
+    faults_of_spare(approach(10, 990) + approach(30, 980) + approach(50, 985) + approach(120, 995))
+  expect found.map(each => (each.0, each.1)) == [(0, 30), (1, 120)]
+}
+
+test "each speed limit is exact" {
+  expect faults_of_spare([(1, Vector(150, 200, 0))]) == []
+  expect faults_of_spare([(1, Vector(150, 201, 0))]) == [(0, 1, :speeding(1, Vector(150, 201, 0)))]
+  expect faults_of_spare([(9, Vector(0, 0, 125)), (10, Vector(0, 0, 100))]) == []
+  expect faults_of_spare([(9, Vector(0, 0, 126)), (10, Vector(0, 0, 100))])
+    == [(0, 9, :speeding(1, Vector(0, 0, 126)))]
+  expect faults_of_spare([(159, Vector(0, 0, 101))]) == [(1, 160, :speeding(1, Vector(0, 0, -101)))]
+}
+
+test "the ground is solid" {
+  expect faults_of_spare([(9, Vector(0, 0, -1))]) == [(0, 9, :underground(1, 1))]
+}
+
+test "a point needs its drone, in its color, on every tick of the hold" {
+  spare = flight_with(1, [], [])
+  expect faults(flight_with(0, [], lit(65, 96)), spare) == [(0, 64, :unfilled(star))]
+  expect faults(flight_with(0, [], lit(64, 95)), spare) == [(0, 96, :unfilled(star))]
+  expect faults(flight_with(0, [], lit(64, 96) + [(70, Color(255, 0, 1))]), spare)
+    == [(0, 70, :unfilled(star))]
+
+  tick = each(64, 70, 96)
+  expect faults(flight_with(0, [(tick, Vector(0, 1, 0))], lit(64, 96)), spare)
+    == [(0, tick, :unfilled(star))]
+}
+
+test "a spare drone has to be dark" {
+  tick = each(64, 96)
+  expect faults(flight_with(0, [], lit(64, 96)), flight_with(1, [], [(tick, Color(0, 1, 0))]))
+    == [(0, tick, :stray_light(1))]
+}
+
+test "drones start and end on the pads" {
+  pad = Spot { at: pads[1], color: dark }
+  expect faults_of_spare([(160, Vector(0, 0, 1))]) == [(1, 160, :unfilled(pad))]
+  astray = Flight { ..flight_with(1, [], []), start: Point(1001, -1000, 0) }
+  expect faults(flight_with(0, [], lit(64, 96)), astray) == [(0, 0, :unfilled(pad))]
+}
