@@ -1,19 +1,76 @@
-// The command line. Only this module reads and writes files.
+// The command line.
 import cli
 import io
 import system
+import ./audit { audit }
 import ./flight_file
 import ./light { Light }
+import ./output
+import ./planner
 import ./player { Player }
+import ./report
+import ./schedule { Misfit }
+import ./show { Show }
+import ./show_file
 import ./space { meters }
+import ./words { Mistake }
 
 // Plans and checks light shows for a fleet of simulated drones.
 type Command =
+  | plan(show: cli.File, folder: cli.File)  // plan a show, and write its flights and report
+  | check(show: cli.File, folder: cli.File)  // check a folder's flight files against a show
   | trace(flight: cli.File)  // print a flight's place and color on every tick, as CSV
 
 Command is cli.Cli
 
 type BadInput { message: Text }
+
+const accepted = 0
+const rejected = 1
+const failed = 2
+
+fn read_show(path: Path) -> Show {
+  show_file.parse(io.read_text(path)) catch Mistake(mistake) {
+    fail BadInput { message: "{path}:{mistake.line}: {mistake.message}" }
+  }
+}
+
+fn plan_show(path: Path, folder: Path) -> u8 {
+  show = read_show(path)
+  io.make_folders(folder)
+  _lock = io.lock("{folder}/")
+  if io.is_same_file(path, output.report_path(folder)) {
+    fail BadInput { message: "{path}: the report would overwrite the show" }
+  }
+
+  plan = planner.plan(show)
+  files = plan.flights.map(flight_file.pack)
+  verdict = audit(show, files) catch misfit { panic("a planned flight is wrong: {misfit.message}") }
+  text = report.write(show, files, verdict, plan.summaries)
+
+  output.clear(folder)
+  if verdict.is_accepted() { output.save_flights(folder, files) }
+  output.finish(folder, text)
+  io.write_stdout(text)
+  if verdict.is_accepted() { accepted } else { rejected }
+}
+
+fn check_show(path: Path, folder: Path) -> u8 {
+  show = read_show(path)
+  _lock = io.lock("{folder}/", shared: true)
+  count = output.count_flights(folder)
+  if count != show.drones {
+    fail BadInput { message: "{folder} has {count} flight files, and the show needs {show.drones}" }
+  }
+
+  files = output.read_flights(folder, show.drones)
+  verdict = audit(show, files) catch Misfit(misfit) {
+    fail BadInput { message: "{output.flight_path(folder, misfit.drone)}: {misfit.message}" }
+  }
+
+  io.write_stdout(report.write(show, files, verdict, []))
+  if verdict.is_accepted() { accepted } else { rejected }
+}
 
 fn trace_flight(path: Path) {
   flight = flight_file.unpack(io.read(path)) catch flight_file.Damage(damage) {
@@ -34,18 +91,21 @@ fn trace_flight(path: Path) {
 
 fn run(command: Command) -> u8 {
   match command {
-    :trace(flight) => trace_flight(flight.path())
+    :plan(show, folder) => plan_show(show.path(), folder.path())
+    :check(show, folder) => check_show(show.path(), folder.path())
+    :trace(flight) => {
+      trace_flight(flight.path())
+      0
+    }
   }
-
-  0
 }
 
 fn main() -> u8 {
   command = cli.read<Command>("lanterns") catch e { return cli.report(e) }
   run(command) catch e {
     match e {
-      BadInput(bad) => io.report(2, "lanterns: {system.unquoted_line(bad.message)}")
-      io.Error(error) => io.report(2, "lanterns: {system.unquoted_line(error.unquoted())}")
+      BadInput(bad) => io.report(failed, "lanterns: {system.unquoted_line(bad.message)}")
+      io.Error(error) => io.report(failed, "lanterns: {system.unquoted_line(error.unquoted())}")
     }
   }
 }

@@ -1,9 +1,33 @@
 // These tests run the real main on a simulated machine.
-import server/scenarios { CommandResult, run_command, write_file }
+import server/scenarios {
+  CommandResult, check_concurrent, read_file, read_file_bytes, run_command, write_file,
+}
 import ./flight { Curve, Fade, Flight }
 import ./space { Color, Point }
 
-fn with_tool(scene: fn()) { scenarios.run(main, autostart: false, files: [], scene) }
+const duet = """
+  drones 2
+  separation 1
+  speed 5
+  picture pair
+    fly 4
+    hold 1
+    line -1 0 5  1 0 5  2 #ff0000 #0000ff
+  picture dot
+    fly 3
+    hold 1
+    point 0 0 9 #ffffff
+  """
+
+fn with_tool(scene: fn()) {
+  hurried = duet.replace("point 0 0 9", "point 0 0 30")
+  scenarios.run(
+    main,
+    autostart: false,
+    files: [("duet.show", duet), ("hurried.show", hurried)],
+    scene,
+  )
+}
 
 fn refusal(message: Str) -> CommandResult {
   CommandResult { exit_code: 2, stderr: "lanterns: {message}\n" }
@@ -38,5 +62,89 @@ test "trace refuses what isn't a flight" with scenarios {
     write_file("notes", "hello")
     expect run_command("trace notes") == refusal("notes: it isn't a flight file")
     expect run_command("trace missing") == refusal("missing: no such file or folder")
+  })
+}
+
+test "plan writes flights that check accepts" with scenarios {
+  with_tool(() => {
+    report = """
+      1. launch -> pair: ok, flies 4 s from 0 s
+      2. pair -> dot: ok, flies 3 s from 5 s
+      3. dot -> landing: ok, flies 4 s from 9 s
+      accepted: 2 drones, 13 s, 417 ticks checked, largest flight 126 bytes
+
+      """
+
+    expect run_command("plan duet.show out") == CommandResult { stdout: report }
+    expect read_file("out/report.txt") == report
+    expect run_command("check duet.show out") == CommandResult { stdout: report }
+  })
+}
+
+test "an unsolved transition is reported, and leaves no flights, even an earlier plan's"
+    with scenarios {
+  with_tool(() => {
+    expect run_command("plan duet.show out").exit_code == 0
+    write_file("out/flights/notes.txt", "mine")
+    report = """
+      1. launch -> pair: ok, flies 4 s from 0 s
+      2. pair -> dot: UNSOLVED, flies 3 s from 5 s
+         at tick 209 (6.53 s), drone 2 climbs at 12.512 m/s, and the limit is 5.000
+         fly 8 would be enough
+      3. dot -> landing: ok, flies 11 s from 9 s
+      rejected: 1 of 3 transitions unsolved
+
+      """
+
+    expect run_command("plan hurried.show out") == CommandResult { exit_code: 1, stdout: report }
+    expect read_file("out/report.txt") == report and read_file("out/flights/notes.txt") == "mine"
+    expect run_command("check duet.show out")
+      == refusal("out has 0 flight files, and the show needs 2")
+  })
+}
+
+test "check goes by the files, and not by the plan" with scenarios {
+  with_tool(() => {
+    expect run_command("plan duet.show out").exit_code == 0
+    first = read_file_bytes("out/flights/drone-0001.flight") else panic("it was planned")
+    twin = Flight { ..flight_file.unpack(first), drone: 2 }
+    write_file("out/flights/drone-0002.flight", flight_file.pack(twin))
+    result = run_command("check duet.show out")
+    expect result.exit_code == 1
+      and result.stdout.ends_with("rejected: 3 of 3 transitions unsolved\n")
+    expect result.stdout.contains(
+      "at tick 0 (0 s), drones 1 and 2 are 0.000 m apart, and need 1.000"
+    )
+
+    write_file("out/flights/drone-0002.flight", first[..first.size - 1])
+    expect run_command("check duet.show out")
+      == refusal("out/flights/drone-0002.flight: its checksum is wrong")
+  })
+}
+
+test "a show that can't be read is refused, and nothing is changed" with scenarios {
+  with_tool(() => {
+    write_file("report.txt", duet)
+    write_file("bad.show", "drones 2\nspeed fast\n")
+    expect run_command("plan bad.show .")
+      == refusal("bad.show:2: speed must be from 0.100 to 160.000, with at most 3 decimals")
+    expect run_command("plan report.txt .")
+      == refusal("report.txt: the report would overwrite the show")
+    expect read_file("report.txt") == duet
+  })
+}
+
+table Concurrent | arguments: Str {
+  plan           | "plan duet.show out"
+  plan_hurried   | "plan hurried.show out"
+  check          | "check duet.show out"
+}
+
+test "two commands at once act as if one ran after the other" with scenarios {
+  set_time_limit(120s)
+  (first, second) = (each(Concurrent.all), each(Concurrent.all))
+  with_tool(() => {
+    expect run_command("plan duet.show out").exit_code == 0
+    check_concurrent(first.arguments, second.arguments)
   })
 }

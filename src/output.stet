@@ -1,0 +1,49 @@
+// The folder that a plan is written to.
+import io
+
+const flight_suffix = ".flight"
+
+pub fn report_path(folder: Path) -> Path { "{folder}/report.txt" }
+
+pub fn flight_path(folder: Path, drone: Int) -> Path {
+  "{folder}/flights/drone-{drone.zero_pad(4)}{flight_suffix}"
+}
+
+// Returns the number of the drone whose flight file has this name.
+fn drone_of(name: Str) -> u64? {
+  (try (try name.strip_prefix("drone-")).strip_suffix(flight_suffix)).to_u64()
+}
+
+fn names_in(folder: Path) -> List<Text> {
+  io.list_names(folder) catch io.Error { reason: :missing, .. } { [] }
+}
+
+// Removes what an earlier plan wrote, so that its flights can't be taken for this one's. Any other
+// files are left alone.
+pub fn clear(folder: Path) {
+  io.remove(report_path(folder))
+  for name in names_in("{folder}/flights") {
+    if drone_of(name) is not none { io.remove("{folder}/flights/{name}", durable: false) }
+  }
+}
+
+pub fn save_flights(folder: Path, files: [List<u8>]) {
+  io.make_folders("{folder}/flights")
+  for index, file in files {
+    io.save(flight_path(folder, index + 1), file, durable: false)
+  }
+}
+
+// The report comes last, and only once the rest is on the disk. So a folder that has one is whole.
+pub fn finish(folder: Path, report: Str) {
+  io.sync_tree(folder)
+  io.save(report_path(folder), report)
+}
+
+pub fn count_flights(folder: Path) -> Int {
+  names_in("{folder}/flights").count(name => drone_of(name) is not none)
+}
+
+pub fn read_flights(folder: Path, drones: Size) -> List<List<u8>> {
+  List.filled_by(drones, index => io.read(flight_path(folder, index + 1)))
+}

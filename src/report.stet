@@ -1,0 +1,93 @@
+// Words an audit's verdict for the designer.
+import ./audit { Verdict }
+import ./findings { Fault }
+import ./flight { max_transition_ticks }
+import ./schedule { Scene }
+import ./show { Limits, Show }
+import ./space { Point, Vector, meters, ticks_per_second }
+import ./transition { Summary }
+
+// `summaries` is empty if the flights weren't planned in this run.
+pub fn write(show: Show, files: [List<u8>], verdict: Verdict, summaries: [Summary]) -> Text {
+  scenes = verdict.performance.scenes
+  var report = "", unsolved = 0
+  for index, scene in scenes {
+    findings = verdict.findings.filter(finding => finding.scene == index)
+    origin = if index == 0 { "launch" } else { scenes[index - 1].name }
+    outcome = if findings.is_empty() { "ok" } else { "UNSOLVED" }
+    report.add("{index + 1}. {origin} -> {scene.name}: {outcome}, {timing(scene)}")
+    if summaries.get(index) is some(summary) { report.add(changes(summary)) }
+    report.add("\n")
+
+    if findings.is_empty() { continue }
+    unsolved += 1
+    for finding in findings {
+      report.add("   at tick {finding.tick} ({seconds(finding.tick)}), ")
+      report.add("{describe(finding.fault, show.limits)}\n")
+    }
+
+    if summaries.get(index) is some(summary) { report.add("   {advice(summary)}\n") }
+  }
+
+  if not verdict.is_accepted() {
+    return report + "rejected: {unsolved} of {scenes.size} transitions unsolved\n"
+  }
+
+  largest = files.map(file => file.size).max() else panic("a show has a drone")
+  last_tick = scenes[scenes.size - 1].end
+  report
+    + "accepted: {show.drones.with_noun("drone", "drones")}, {seconds(last_tick)}, "
+    + "{last_tick + 1} ticks checked, largest flight {largest} bytes\n"
+}
+
+fn seconds(ticks: Int) -> Text { "{F64(100 * ticks / ticks_per_second) / 100.0} s" }
+
+fn timing(scene: Scene) -> Text {
+  "flies {seconds(scene.arrival - scene.departure)} from {seconds(scene.departure)}"
+}
+
+fn changes(summary: Summary) -> Text {
+  var text = ""
+  if summary.delayed > 0 { text.add(", {summary.delayed} delayed") }
+  if summary.detoured > 0 { text.add(", {summary.detoured} detoured") }
+  if summary.swells { text.add(", swells to make room") }
+  text
+}
+
+fn advice(summary: Summary) -> Text {
+  longest = max_transition_ticks / ticks_per_second
+  if summary.sure_seconds <= longest {
+    "fly {summary.sure_seconds} would be enough"
+  } else {
+    "it may need {summary.sure_seconds} s, and a transition can take at most {longest} s"
+  }
+}
+
+fn describe(fault: Fault, limits: Limits) -> Text {
+  match fault {
+    :near_miss(miss) => "drones {miss.first + 1} and {miss.second + 1} are "
+      + "{meters(miss.distance_squared.isqrt())} m apart, and need {meters(limits.separation)}"
+    :speeding(drone, step) => "drone {drone + 1} {excess(step, limits)}"
+    :underground(drone, depth) => "drone {drone + 1} is {meters(depth)} m below the ground"
+    :unfilled(spot) => "there's no drone at {place(spot.at)} that shows {spot.color.hex()}"
+    :stray_light(drone) => "drone {drone + 1} is lit, but isn't in the picture"
+  }
+}
+
+fn place(at: Point) -> Text { "{meters(at.x)} {meters(at.y)} {meters(at.z)}" }
+
+fn excess(step: Vector, limits: Limits) -> Text {
+  velocity = step.scaled(ticks_per_second, 1)
+
+  // This rounds up, so that a speed that's over its limit never prints as equal to it.
+  speed = (velocity.length_squared() - 1).isqrt() + 1
+  (verb, actual, limit) = if velocity.z > limits.climb {
+    ("climbs", velocity.z, limits.climb)
+  } else if -velocity.z > limits.descent {
+    ("descends", -velocity.z, limits.descent)
+  } else {
+    ("flies", speed, limits.speed)
+  }
+
+  "{verb} at {meters(actual)} m/s, and the limit is {meters(limit)}"
+}
