@@ -30,7 +30,7 @@ fn Canvas.disc(self, seen: Sighting) -> Disc {
   Disc {
     x: F64(@width) / 2.0 + seen.right * height,
     y: height / 2.0 - seen.up * height,
-    radius: (@lamp_radius * seen.scale * height).clamp(0.7, height / 60.0),
+    radius: max(min(@lamp_radius * seen.scale, 1.0 / 60.0) * height, 0.7),
   }
 }
 
@@ -55,9 +55,15 @@ pub fn Canvas.add_streak(edit self, start: Point, end: Point, color: Color) {
 // Circles a point in white, to point out a fault.
 pub fn Canvas.add_marker(edit self, at: Point) {
   center = @disc(@camera.see(at) else return)
+  radius = F64(@height) / 40.0
   for degrees in 0..360 by 3 {
     angle = F64(degrees).to_radians()
-    dot = Disc { x: center.x + 18.0 * angle.cos(), y: center.y + 18.0 * angle.sin(), radius: 0.9 }
+    dot = Disc {
+      x: center.x + radius * angle.cos(),
+      y: center.y + radius * angle.sin(),
+      radius: 0.9,
+    }
+
     @add_glow(dot, Color(255, 255, 255), 1.0)
   }
 }

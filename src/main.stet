@@ -2,7 +2,8 @@
 import cli
 import io
 import system
-import ./audit { audit }
+import ./audit { Verdict, audit }
+import ./fleet { Fleet }
 import ./flight_file
 import ./light { Light }
 import ./output
@@ -13,15 +14,22 @@ import ./schedule { Misfit }
 import ./show { Show }
 import ./show_file
 import ./space { meters }
+import ./views { Photographer, Width }
 import ./words { Mistake }
 
 // Plans and checks light shows for a fleet of simulated drones.
 type Command =
-  | plan(show: cli.File, folder: cli.File)  // plan a show, and write its flights and report
+  // plan a show, and write its flights, views and report
+  | plan(show: cli.File, folder: cli.File, ViewOptions)
   | check(show: cli.File, folder: cli.File)  // check a folder's flight files against a show
   | trace(flight: cli.File)  // print a flight's place and color on every tick, as CSV
 
+data ViewOptions {
+  width: Width = 1280,  // how wide the views are, in pixels
+}
+
 Command is cli.Cli
+ViewOptions is cli.Cli
 
 type BadInput { message: Text }
 
@@ -35,7 +43,7 @@ fn read_show(path: Path) -> Show {
   }
 }
 
-fn plan_show(path: Path, folder: Path) -> u8 {
+fn plan_show(path: Path, folder: Path, options: ViewOptions) -> u8 {
   show = read_show(path)
   io.make_folders(folder)
   _lock = io.lock("{folder}/")
@@ -50,9 +58,23 @@ fn plan_show(path: Path, folder: Path) -> u8 {
 
   output.clear(folder)
   if verdict.is_accepted() { output.save_flights(folder, files) }
+  save_views(folder, show, verdict, options)
   output.finish(folder, text)
   io.write_stdout(text)
   if verdict.is_accepted() { accepted } else { rejected }
+}
+
+fn save_views(folder: Path, show: Show, verdict: Verdict, options: ViewOptions) {
+  photographer = Photographer(show, options.width)
+  var fleet = Fleet(verdict.performance.flights)
+  for index, scene in verdict.performance.scenes {
+    faults = verdict.findings.filter(finding => finding.scene == index)
+    trails = photographer.trails(edit fleet, scene, faults)
+    output.save_view(folder, :trails, index, scene.name, trails)
+    if index < show.pictures.size {
+      output.save_view(folder, :picture, index, scene.name, photographer.picture(fleet))
+    }
+  }
 }
 
 fn check_show(path: Path, folder: Path) -> u8 {
@@ -91,7 +113,7 @@ fn trace_flight(path: Path) {
 
 fn run(command: Command) -> u8 {
   match command {
-    :plan(show, folder) => plan_show(show.path(), folder.path())
+    :plan(show, folder, options) => plan_show(show.path(), folder.path(), options)
     :check(show, folder) => check_show(show.path(), folder.path())
     :trace(flight) => {
       trace_flight(flight.path())

@@ -75,7 +75,7 @@ test "plan writes flights that check accepts" with scenarios {
 
       """
 
-    expect run_command("plan duet.show out") == CommandResult { stdout: report }
+    expect run_command("plan duet.show out --width 16") == CommandResult { stdout: report }
     expect read_file("out/report.txt") == report
     expect run_command("check duet.show out") == CommandResult { stdout: report }
   })
@@ -84,7 +84,7 @@ test "plan writes flights that check accepts" with scenarios {
 test "an unsolved transition is reported, and leaves no flights, even an earlier plan's"
     with scenarios {
   with_tool(() => {
-    expect run_command("plan duet.show out").exit_code == 0
+    expect run_command("plan duet.show out --width 16").exit_code == 0
     write_file("out/flights/notes.txt", "mine")
     report = """
       1. launch -> pair: ok, flies 4 s from 0 s
@@ -96,7 +96,8 @@ test "an unsolved transition is reported, and leaves no flights, even an earlier
 
       """
 
-    expect run_command("plan hurried.show out") == CommandResult { exit_code: 1, stdout: report }
+    expect run_command("plan hurried.show out --width 16")
+      == CommandResult { exit_code: 1, stdout: report }
     expect read_file("out/report.txt") == report and read_file("out/flights/notes.txt") == "mine"
     expect run_command("check duet.show out")
       == refusal("out has 0 flight files, and the show needs 2")
@@ -105,7 +106,7 @@ test "an unsolved transition is reported, and leaves no flights, even an earlier
 
 test "check goes by the files, and not by the plan" with scenarios {
   with_tool(() => {
-    expect run_command("plan duet.show out").exit_code == 0
+    expect run_command("plan duet.show out --width 16").exit_code == 0
     first = read_file_bytes("out/flights/drone-0001.flight") else panic("it was planned")
     twin = Flight { ..flight_file.unpack(first), drone: 2 }
     write_file("out/flights/drone-0002.flight", flight_file.pack(twin))
@@ -135,8 +136,8 @@ test "a show that can't be read is refused, and nothing is changed" with scenari
 }
 
 table Concurrent | arguments: Str {
-  plan           | "plan duet.show out"
-  plan_hurried   | "plan hurried.show out"
+  plan           | "plan duet.show out --width 16"
+  plan_hurried   | "plan hurried.show out --width 16"
   check          | "check duet.show out"
 }
 
@@ -144,7 +145,25 @@ test "two commands at once act as if one ran after the other" with scenarios {
   set_time_limit(120s)
   (first, second) = (each(Concurrent.all), each(Concurrent.all))
   with_tool(() => {
-    expect run_command("plan duet.show out").exit_code == 0
+    expect run_command("plan duet.show out --width 16").exit_code == 0
     check_concurrent(first.arguments, second.arguments)
+  })
+}
+
+test "plan draws each picture and transition, and removes the views of an earlier plan"
+    with scenarios {
+  with_tool(() => {
+    write_file("out/views/picture-07-old.png", "stale")
+    write_file("out/views/picture-of-me.png", "mine")
+    expect run_command("plan duet.show out --width 32").exit_code == 0
+    for name in [
+      "trails-01-pair", "picture-01-pair", "trails-02-dot", "picture-02-dot", "trails-03-landing",
+    ] {
+      view = read_file_bytes("out/views/{name}.png") else panic("{name} is missing")
+      expect view[1..4] == "PNG".bytes and view.be32(16) == 32 and view.be32(20) == 18
+    }
+
+    expect read_file("out/views/picture-07-old.png") is none
+    expect read_file("out/views/picture-of-me.png") == "mine"
   })
 }

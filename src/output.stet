@@ -1,5 +1,6 @@
 // The folder that a plan is written to.
 import io
+import ./png { Image }
 
 const flight_suffix = ".flight"
 
@@ -14,6 +15,14 @@ fn drone_of(name: Str) -> u64? {
   (try (try name.strip_prefix("drone-")).strip_suffix(flight_suffix)).to_u64()
 }
 
+// Views are named like picture-03-heart.png, by their kind and their scene.
+pub type View = picture | trails
+
+fn is_view(name: Str) -> Bool {
+  [kind, number, _, ..] = name.split('-').list() else return false
+  View.from_name(kind) is not none and number.to_u64() is not none and name.ends_with(".png")
+}
+
 fn names_in(folder: Path) -> List<Text> {
   io.list_names(folder) catch io.Error { reason: :missing, .. } { [] }
 }
@@ -25,6 +34,16 @@ pub fn clear(folder: Path) {
   for name in names_in("{folder}/flights") {
     if drone_of(name) is not none { io.remove("{folder}/flights/{name}", durable: false) }
   }
+
+  for name in names_in("{folder}/views") {
+    if is_view(name) { io.remove("{folder}/views/{name}", durable: false) }
+  }
+}
+
+pub fn save_view(folder: Path, view: View, scene: Size, name: Str, image: Image) {
+  io.make_folders("{folder}/views")
+  file_name = "{view.name}-{(scene + 1).zero_pad(2)}-{name}.png"
+  io.save("{folder}/views/{file_name}", png.encode(image), durable: false)
 }
 
 pub fn save_flights(folder: Path, files: [List<u8>]) {
