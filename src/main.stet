@@ -26,6 +26,7 @@ type Command =
 
 data ViewOptions {
   width: Width = 1280,  // how wide the views are, in pixels
+  film: Bool,           // also draw the whole show, as an animated PNG
 }
 
 Command is cli.Cli
@@ -74,6 +75,10 @@ fn save_views(folder: Path, show: Show, verdict: Verdict, options: ViewOptions) 
     if index < show.pictures.size {
       output.save_view(folder, :picture, index, scene.name, photographer.picture(fleet))
     }
+  }
+
+  if options.film {
+    io.save_with(output.film_path(folder), add => photographer.film(verdict.performance, add))
   }
 }
 

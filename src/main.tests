@@ -167,3 +167,26 @@ test "plan draws each picture and transition, and removes the views of an earlie
     expect read_file("out/views/picture-of-me.png") == "mine"
   })
 }
+
+test "a film has numbered frames that last as long as the show" with scenarios {
+  with_tool(() => {
+    expect run_command("plan duet.show out --width 16 --film").exit_code == 0
+    film = read_file_bytes("out/views/film.png") else panic("there's no film")
+    var at = 8, promised = 0, sequence = 0, eighths = 0
+    while at < film.size {
+      kind = film[at + 4..at + 8].utf8_lossy()
+      if kind == "acTL" { promised = film.load_be32(at + 8) }
+      if kind == "fcTL" { eighths += film.load_be16(at + 28) }
+      if kind == "fcTL" or kind == "fdAT" {
+        expect film.load_be32(at + 8) == sequence
+        sequence += 1
+      }
+
+      at += 12 + film.load_be32(at)
+    }
+
+    expect at == film.size and sequence == 2 * promised and eighths == 13 * 8
+    expect run_command("plan duet.show out --width 16").exit_code == 0
+    expect read_file_bytes("out/views/film.png") is none
+  })
+}

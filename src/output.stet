@@ -6,6 +6,8 @@ const flight_suffix = ".flight"
 
 pub fn report_path(folder: Path) -> Path { "{folder}/report.txt" }
 
+pub fn film_path(folder: Path) -> Path { "{folder}/views/film.png" }
+
 pub fn flight_path(folder: Path, drone: Int) -> Path {
   "{folder}/flights/drone-{drone.zero_pad(4)}{flight_suffix}"
 }
@@ -31,6 +33,7 @@ fn names_in(folder: Path) -> List<Text> {
 // files are left alone.
 pub fn clear(folder: Path) {
   io.remove(report_path(folder))
+  io.remove(film_path(folder), durable: false)
   for name in names_in("{folder}/flights") {
     if drone_of(name) is not none { io.remove("{folder}/flights/{name}", durable: false) }
   }

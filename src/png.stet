@@ -1,4 +1,4 @@
-// Writes 8-bit RGB pictures as PNG.
+// Writes 8-bit RGB pictures as PNG, and films as animated PNG.
 //
 // A night sky is mostly level bands of one color, which the Sub filter turns into runs of zeros. So
 // the only compression here is DEFLATE's fixed codes, with a match for each run of equal bytes.
@@ -22,6 +22,27 @@ pub data Image { width: Side, height: Side, rgb: List<u8> }
 pub fn encode(image: Image) -> List<u8> {
   header(image.width, image.height) + chunk("IDAT", compress(image)) + chunk("IEND", [])
 }
+
+// A film is its start, each of its frames in order, and its end. The poster is what a viewer shows
+// if it can't animate.
+pub fn film_start(poster: Image, frames: Size) -> List<u8> {
+  forever = u32(0)
+  header(poster.width, poster.height)
+    + chunk("acTL", concat([u32(frames).be_bytes(), forever.be_bytes()]))
+    + chunk("IDAT", compress(poster))
+}
+
+// The frame is shown for `numerator` / `denominator` seconds.
+pub fn film_frame(index: Size, image: Image, numerator: u16, denominator: u16) -> List<u8> {
+  var control = List<u8>()
+  for field in [2 * index, image.width, image.height, 0, 0] { control.put_be32(u32(field)) }
+  control.put_be16(numerator)
+  control.put_be16(denominator)
+  control.extend([0, 0])  // It replaces the frame before it.
+  chunk("fcTL", control) + chunk("fdAT", concat([u32(2 * index + 1).be_bytes(), compress(image)]))
+}
+
+pub fn film_end() -> List<u8> { chunk("IEND", []) }
 
 fn header(width: Side, height: Side) -> List<u8> {
   (bit_depth, truecolor) = (u8(8), u8(2))

@@ -1,14 +1,17 @@
 // Draws what the audience sees, from the flights that were played back.
+import parallel
 import ./camera { Camera }
 import ./canvas { Canvas }
 import ./findings { Fault, Finding }
 import ./fleet { Fleet }
 import ./png { Image, Side }
-import ./schedule { Scene }
+import ./schedule { Performance, Scene }
 import ./show { Show, Spot }
-import ./space { Point, dark }
+import ./space { Point, dark, ticks_per_second }
 
 const ticks_per_streak = 2
+const ticks_per_frame = 4
+const frames_per_batch = 64
 
 pub type Width = Int where 16 <= it <= 3840
 
@@ -70,4 +73,48 @@ fn site_of(fault: Fault, fleet: Fleet) -> Point {
     :speeding(drone, _) | :underground(drone, _) | :stray_light(drone) => fleet.positions[drone]
     :unfilled(spot) => spot.at
   }
+}
+
+// One frame of a film: its tick, and for how many frames' time it's shown.
+data Shot { tick: Size, length: u16 }
+
+// A held picture takes only one frame.
+fn shots(scenes: [Scene]) -> List<Shot> {
+  var list = List<Shot>()
+  for scene in scenes {
+    for tick in scene.departure..scene.arrival by ticks_per_frame {
+      list.push(Shot { tick, length: 1 })
+    }
+
+    held = (scene.end - scene.arrival) / ticks_per_frame
+    if held > 0 { list.push(Shot { tick: scene.arrival, length: u16(held) }) }
+  }
+
+  list
+}
+
+// Passes `add` an animated PNG of the whole show, in real time and at half the stills' width.
+pub fn Photographer.film<E>(self, performance: Performance, add: fn([u8]) fails E) {
+  width = @width / 2
+  all_shots = shots(performance.scenes)
+  add(png.film_start(@snapshot(performance.scenes[0].spots, width), all_shots.size))
+
+  var fleet = Fleet(performance.flights)
+  for first in 0..all_shots.size by frames_per_batch {
+    batch = all_shots[first..].first_items(frames_per_batch)
+    var lit = List<List<Spot>>()
+    for shot in batch {
+      fleet.advance_to(shot.tick)
+      lit.push(lamps(fleet))
+    }
+
+    frames = parallel.filled_by(batch.size, i => {
+      image = @snapshot(lit[i], width)
+      png.film_frame(first + i, image, batch[i].length, ticks_per_second / ticks_per_frame)
+    })
+
+    for frame in frames { add(frame) }
+  }
+
+  add(png.film_end())
 }
