@@ -23,6 +23,12 @@ const no_swelling = 100
 const sure_swelling = 150
 const swellings = [no_swelling, 120, sure_swelling]
 
+// A search that succeeds seldom takes more than two turns for each drone. So while there's a
+// roomier way left to try, it's given few.
+const hasty_turns_per_drone = 3
+const last_turns_per_drone = 20
+const extra_turns = 300
+
 // What the planner did, for the designer. It's no evidence that the routes are safe.
 pub data Summary {
   delayed: Int,
@@ -41,16 +47,20 @@ pub fn plan(starts: [Point], ends: [Point], limits: Limits, fly: TransitionTicks
   matched = destinations.map(index => ends[index])
   sure_beats = Outline(starts, matched, limits, sure_swelling).beats()
 
-  var routes = List<Route>(), untouched = List<Route>(), swells = false
+  most_beats = (fly else max_transition_ticks) / ticks_per_beat
+  var outlines = List<Outline>()
   for swelling in swellings {
     outline = Outline(starts, matched, limits, swelling)
-    beats = if fly is some(ticks) { ticks / ticks_per_beat } else { outline.relaxed_beats() }
-    if swelling != no_swelling and outline.beats() > beats { continue }
+    if swelling == no_swelling or outline.beats() <= most_beats { outlines.push(outline) }
+  }
 
+  var routes = List<Route>(), untouched = List<Route>(), swells = false
+  for index, outline in outlines {
     swells = outline.lead + outline.tail > 0
-    untouched = outline.routes(beats)
+    untouched = outline.routes(if fly is none { outline.relaxed_beats() } else { most_beats })
     routes = untouched
-    if untangle(edit routes, limits) { break }
+    turns = if index == outlines.size - 1 { last_turns_per_drone } else { hasty_turns_per_drone }
+    if untangle(edit routes, limits, turns * routes.size + extra_turns) { break }
   }
 
   var delayed = 0, detoured = 0

@@ -23,8 +23,9 @@ type Search {
   path: List<Stretch> = [],  // scratch space
 }
 
-// Returns whether the routes now all keep the separation. They have to be equally long.
-pub fn untangle(edit routes: [Route], limits: Limits) -> Bool {
+// Returns whether the routes now all keep the separation. They have to be equally long. No new
+// round begins once the drones have had `max_turns` between them.
+pub fn untangle(edit routes: [Route], limits: Limits, max_turns: Int) -> Bool {
   require not routes.is_empty()
 
   // The seed is fixed, so a show always gets the same plan.
@@ -39,7 +40,7 @@ pub fn untangle(edit routes: [Route], limits: Limits) -> Bool {
 
   // Of any two drones that are too close, at least one is a suspect.
   var suspects = List.filled_by(routes.size, drone => Size(drone))
-  var to_beat = routes.size, idle_rounds = 0, round = 0
+  var to_beat = routes.size, idle_rounds = 0, round = 0, turns = 0
   loop {
     var stuck = Set<Size>()
     for drone in suspects {
@@ -48,9 +49,10 @@ pub fn untangle(edit routes: [Route], limits: Limits) -> Bool {
     }
 
     if stuck.is_empty() { return true }
+    turns += suspects.size
     idle_rounds += 1
     if stuck.size <= to_beat { (to_beat, idle_rounds) = (stuck.size * 9 / 10, 0) }
-    if idle_rounds == patience { return false }
+    if idle_rounds == patience or turns >= max_turns { return false }
 
     suspects = stuck.keys()
     search.rng.shuffle(edit suspects)

@@ -1,6 +1,8 @@
 import ./helpers { can_be_flown, usual_limits }
 import ./space { Point, no_offset }
 
+const plenty = 1000
+
 fn straight(start: Point, end: Point) -> Route {
   Route { start, end, beats: 16, delay: 0, trip: 16 }
 }
@@ -8,7 +10,7 @@ fn straight(start: Point, end: Point) -> Route {
 test "routes that are already clear are left alone" {
   given = [0, 1000].map(y => straight(Point(0, y, 0), Point(8000, y, 5000)))
   var routes = copy given
-  expect untangle(edit routes, usual_limits) and routes == given
+  expect untangle(edit routes, usual_limits, plenty) and routes == given
 }
 
 test "a delay lets one drone cross behind another" {
@@ -18,7 +20,7 @@ test "a delay lets one drone cross behind another" {
   ]
 
   expect not can_be_flown(routes, usual_limits)
-  expect untangle(edit routes, usual_limits) and can_be_flown(routes, usual_limits)
+  expect untangle(edit routes, usual_limits, plenty) and can_be_flown(routes, usual_limits)
   expect routes.all(route => route.start_aside == no_offset and route.end_aside == no_offset)
 }
 
@@ -26,7 +28,7 @@ test "drones that swap places on the ground take a detour, and not under it" {
   left = Point(-3000, 0, 0)
   right = Point(3000, 0, 0)
   var routes = [straight(left, right), straight(right, left)]
-  expect untangle(edit routes, usual_limits) and can_be_flown(routes, usual_limits)
+  expect untangle(edit routes, usual_limits, plenty) and can_be_flown(routes, usual_limits)
 }
 
 test "eight drones cross through one point" {
@@ -36,10 +38,21 @@ test "eight drones cross through one point" {
     routes.push(straight(Point(x, y, z), Point(4000 - x, 4000 - y, 4000 - z)))
   }
 
-  expect untangle(edit routes, usual_limits) and can_be_flown(routes, usual_limits)
+  expect untangle(edit routes, usual_limits, plenty) and can_be_flown(routes, usual_limits)
 }
 
 test "the search gives up on drones that end in one place" {
   var routes = [-2000, 2000].map(x => straight(Point(x, 0, 5000), Point(0, 0, 5000)))
-  expect not untangle(edit routes, usual_limits)
+  expect not untangle(edit routes, usual_limits, plenty)
+}
+
+test "the search gives up when its turns run out" {
+  given = List.filled_by(16, i => {
+    (x, z) = (i % 4 * 1500, i / 4 * 1500)
+    straight(Point(x, 0, z), Point(4500 - x, 0, 4500 - z))
+  })
+
+  var hasty = copy given, patient = copy given
+  expect not untangle(edit hasty, usual_limits, 1)
+  expect untangle(edit patient, usual_limits, plenty)
 }
