@@ -18,6 +18,26 @@ expect_text() {
   grep -qF -- "$2" "$1" || { echo "expected '$2' in $1, but got: $(cat "$1")"; exit 1; }
 }
 
+show="$(dirname "$0")/../examples/festival.show"
+
+expect_exit 0 "$PROGRAM" plan "$show" festival --width 320
+expect_text out 'accepted: 300 drones'
+cmp out festival/report.txt
+test -s festival/views/picture-01-lantern.png
+
+expect_exit 0 "$PROGRAM" check "$show" festival
+expect_exit 0 "$PROGRAM" trace festival/flights/drone-0300.flight
+expect_text out 'tick,x,y,z,color'
+
+# The same show always gets the same flights.
+expect_exit 0 "$PROGRAM" plan "$show" again --width 16
+diff -r festival/flights again/flights
+
+# Those flights are too fast for a stricter show.
+sed 's/^climb 5/climb 2/' "$show" > strict.show
+expect_exit 1 "$PROGRAM" check strict.show festival
+expect_text out 'launch -> lantern: UNSOLVED'
+
 expect_exit 2 "$PROGRAM" trace missing
 expect_text err 'no such file or folder'
 
