@@ -1,7 +1,12 @@
+import random
+import ./audit { audit }
+import ./flight_file
 import ./helpers { is_allowed_step, is_spaced }
 import ./light { Light }
 import ./player { Player }
+import ./show { Limits, Picture }
 import ./show_file
+import ./space { Point }
 
 const three_pictures = """
   drones 9
@@ -68,4 +73,23 @@ test "each picture is lit on time, and a spare is dark from a second after the l
 
     departure = arrival + picture.hold
   }
+}
+
+test "a show that leaves the timing to the planner is accepted" (seed: u32) {
+  var rng = random.new(seed)
+  drones = rng.between(1, 8)
+  separation = [100, 1500, 10_000][rng.below(3)]
+  speed = rng.between(4 * separation, 16 * separation)
+  limits = Limits { separation, speed, climb: speed / 2, descent: speed / 3 }
+
+  // These are as close together as a show allows, and some are on the ground.
+  sites =
+    List.filled_by(12, i => Point(i % 3 * separation, i / 3 % 2 * separation, i / 6 * separation))
+  var show = Show { drones, limits, audience: none, pictures: [] }
+  for _ in 0..rng.between(1, 3) {
+    spots = rng.sample(sites, rng.between(1, drones)).map(at => Spot { at, color: Color(9, 9, 9) })
+    show.pictures.push(Picture { name: "any", fly: none, hold: 32 * rng.below(2), spots })
+  }
+
+  expect audit(show, plan(show).flights.map(flight_file.pack)).findings == []
 }
