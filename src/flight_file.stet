@@ -12,8 +12,6 @@
 //                or a larger one: a hover of n - 8 ticks
 //   number     how many fades there are, and then for each a number of ticks, red, green and blue
 //   4 bytes    the CRC-32 of all the bytes before it, lowest byte first
-must not panic
-
 import crc
 import cursor { Cursor }
 import leb128
@@ -74,6 +72,9 @@ fn put_segment(edit out: List<u8>, edit last: Point, segment: Segment) {
 }
 
 pub fn unpack(file: [u8]) -> Flight fails Damage {
+  claim never panics
+  claim terminates
+
   rest = file.strip_prefix(magic) else fail Damage.wrong_format
   if rest.size < checksum_size { fail Damage.malformed }
   end = file.size - checksum_size
