@@ -1,5 +1,5 @@
 // Bernstein's formula for the point at tick / ticks of a curve, rounded half up.
-fn bezier(p: [Int], tick: Int, ticks: Int) -> Int {
+fn plain_bezier(p: [Int], tick: Int, ticks: Int) -> Int {
   left = ticks - tick
   sum = left.pow(3) * p[0]
     + 3 * left * left * tick * p[1]
@@ -14,9 +14,9 @@ fn expect_to_follow(edit player: Player, start: Point, curve: Curve) {
   for tick in 1..=ticks {
     player.advance()
     expect player.position() == Point(
-      bezier(points.map(point => point.x), tick, ticks),
-      bezier(points.map(point => point.y), tick, ticks),
-      bezier(points.map(point => point.z), tick, ticks),
+      plain_bezier(points.map(point => point.x), tick, ticks),
+      plain_bezier(points.map(point => point.y), tick, ticks),
+      plain_bezier(points.map(point => point.z), tick, ticks),
     )
   }
 }

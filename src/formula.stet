@@ -1,0 +1,54 @@
+// What a flight means: where its drone is on any tick, by formula. Only claims use this, and it
+// shares no arithmetic with the code that plays flights.
+import ./flight { Curve, Segment }
+import ./space { Point }
+
+// A point whose coordinates have no limit.
+pub spec data Place { x: Int, y: Int, z: Int }
+
+// Any number of ticks, however large.
+pub spec data Wait { ticks: Int } where ticks >= 0
+
+pub spec fn place_of(point: Point) -> Place { Place { x: point.x, y: point.y, z: point.z } }
+
+// Bernstein's formula for the point at done / ticks of a curve, times ticks³.
+pub spec fn bernstein(p0: Int, p1: Int, p2: Int, p3: Int, done: Int, ticks: Int) -> Int {
+  left = ticks - done
+  left * left * left * p0
+    + 3 * left * left * done * p1
+    + 3 * left * done * done * p2
+    + done * done * done * p3
+}
+
+// The same point to the nearest millimeter, with halves rounded up.
+pub spec fn bezier(p0: Int, p1: Int, p2: Int, p3: Int, done: Int, power: Int) -> Int {
+  opaque
+  if not 0 <= power <= 8 { return p0 }
+  ticks = 1 << power
+  cube = 1 << (3 * power)
+  (2 * bernstein(p0, p1, p2, p3, done, ticks) + cube).floor_div(2 * cube)
+}
+
+pub spec fn on_curve(start: Place, curve: Curve, done: Int) -> Place {
+  Curve { power, first_control: first, second_control: second, end } = curve
+  Place {
+    x: bezier(start.x, first.x, second.x, end.x, done, power),
+    y: bezier(start.y, first.y, second.y, end.y, done, power),
+    z: bezier(start.z, first.z, second.z, end.z, done, power),
+  }
+}
+
+// Each segment starts where the one before it ends, and after the last the drone stays put.
+pub spec fn along(start: Place, segments: [Segment], tick: Int) -> Place {
+  decreases segments.size
+
+  if segments.is_empty() or tick <= 0 { return start }
+  match segments[0] {
+    :hover(ticks) => if tick <= ticks { start } else { along(start, segments[1..], tick - ticks) }
+    :curve(curve) => if tick <= 1 << curve.power {
+      on_curve(start, curve, tick)
+    } else {
+      along(place_of(curve.end), segments[1..], tick - (1 << curve.power))
+    }
+  }
+}
