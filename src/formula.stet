@@ -1,7 +1,7 @@
-// What a flight means: where its drone is on any tick, by formula. Only claims use this, and it
-// shares no arithmetic with the code that plays flights.
-import ./flight { Curve, Segment }
-import ./space { Point }
+// What a flight means: where its drone is on any tick and what it shows, by formula. Only claims
+// use this, and it shares no arithmetic with the code that plays flights.
+import ./flight { Curve, Fade, Flight, Segment }
+import ./space { Color, Point, dark }
 
 // A point whose coordinates have no limit.
 pub spec data Place { x: Int, y: Int, z: Int }
@@ -52,3 +52,30 @@ pub spec fn along(start: Place, segments: [Segment], tick: Int) -> Place {
     }
   }
 }
+
+pub spec fn place_at(flight: Flight, tick: Int) -> Place {
+  along(place_of(flight.start), flight.segments, tick)
+}
+
+// A color whose channels have no limit.
+pub spec data Shade { red: Int, green: Int, blue: Int }
+
+pub spec fn shade_of(color: Color) -> Shade {
+  Shade { red: color.red, green: color.green, blue: color.blue }
+}
+
+// Each fade starts from the color that the one before it reached.
+pub spec fn faded(start: Color, fades: [Fade], tick: Int) -> Shade {
+  decreases fades.size
+
+  if fades.is_empty() { return shade_of(start) }
+  Fade { ticks, color } = fades[0]
+  if tick >= ticks { return faded(color, fades[1..], tick - ticks) }
+  Shade {
+    red: start.red + (color.red - start.red) * tick / ticks,
+    green: start.green + (color.green - start.green) * tick / ticks,
+    blue: start.blue + (color.blue - start.blue) * tick / ticks,
+  }
+}
+
+pub spec fn shade_at(flight: Flight, tick: Int) -> Shade { faded(dark, flight.fades, tick) }

@@ -1,5 +1,6 @@
 // Plays a flight's fades.
 import ./flight { Fade, Flight }
+import ./formula { Shade, Wait, faded, shade_at, shade_of }
 import ./space { Color, dark }
 
 pub type Light {
@@ -7,13 +8,24 @@ pub type Light {
   elapsed: Size,   // the ticks since then
   unfinished: [Fade],
 }
+  claim @unfinished.is_empty() or @elapsed < @unfinished[0].ticks
+
+// What it will show in some ticks.
+pub spec fn Light.ahead(self, ticks: Int) -> Shade {
+  opaque
+  faded(@settled, @unfinished, @elapsed + ticks)
+}
 
 pub fn Light.new(flight: Flight) -> Light {
+  claim every wait: Wait { result.ahead(wait.ticks) == shade_at(flight, wait.ticks) }
+
   Light { settled: dark, elapsed: 0, unfinished: flight.fades }
 }
 
 // Moves on by one tick. After its last fade, the light stays as it is.
 pub fn Light.advance(edit self) {
+  claim every wait: Wait { @ahead(wait.ticks) == (old self).ahead(wait.ticks + 1) }
+
   fade = @unfinished.first() else return
   @elapsed += 1
   if @elapsed == fade.ticks {
@@ -22,6 +34,8 @@ pub fn Light.advance(edit self) {
 }
 
 pub fn Light.color(self) -> Color {
+  claim shade_of(result) == @ahead(0)
+
   fade = @unfinished.first() else return @settled
   if fade.color == @settled { @settled } else { @settled.toward(fade.color, @elapsed, fade.ticks) }
 }
