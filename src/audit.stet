@@ -3,8 +3,10 @@
 import ./findings { Fault, Finding, note }
 import ./fleet { Fleet }
 import ./flight { Flight }
+import ./formula { place_at, place_of }
 import ./proximity { Watch }
-import ./schedule { Performance, Scene }
+import ./rules { can_step, is_safe, is_safe_on, keeps_separation, keeps_speed, stays_safe }
+import ./schedule { Performance, Scene, are_unpacked }
 import ./show { Limits, Show, Spot }
 import ./space { Point, Vector, dark, ticks_per_second }
 
@@ -14,38 +16,79 @@ pub fn Verdict.is_accepted(self) -> Bool { @findings.is_empty() }
 
 pub fn audit(show: Show, files: [List<u8>]) -> Verdict {
   require files.size == show.drones
+  claim if succeeds { are_unpacked(result.performance.flights, files) }
+  claim if succeeds and result.is_accepted() { is_safe(result.performance.flights, show.limits) }
 
   performance = schedule.load(show, files)
   findings =
     check_motion(performance.flights, performance.scenes, show.limits) + check_pictures(performance)
+  prove if findings.is_empty() { is_safe(performance.flights, show.limits) } by {
+    stays_safe(
+      performance.flights,
+      show.limits,
+      performance.scenes[performance.scenes.size - 1].end,
+    )
+  }
+
   Verdict { performance, findings }
 }
 
 fn check_motion(flights: [Flight], scenes: [Scene], limits: Limits) -> List<Finding> {
+  claim if result.is_empty() {
+    every tick in 0..=scenes[scenes.size - 1].end { is_safe_on(flights, limits, tick) }
+  }
+
   var findings = List<Finding>(), fleet = Fleet(flights), watch = Watch(limits.separation)
   var before = copy fleet.positions
-  for tick in 0..=scenes[scenes.size - 1].end {
+  for tick in 0..scenes[scenes.size - 1].end + 1 {
+    invariant fleet.flights == flights and watch.separation == limits.separation
+    invariant before.size == flights.size
+    invariant every drone, flight in flights {
+      place_of(before[drone]) == place_at(flight, tick - 1)
+    }
+
+    invariant if findings.is_empty() {
+      every done in 0..tick { is_safe_on(flights, limits, done) }
+    }
+
     fleet.advance_to(tick)
     scene = scenes.partition_point(each => each.end < tick)
     if watch.closest_miss(fleet.positions) is some(miss) {
       note(edit findings, Finding { scene, tick, fault: :near_miss(miss) })
     }
 
-    for drone, at in fleet.positions {
-      step = at.minus(before[drone])
-      if not is_allowed(step, limits) {
-        note(edit findings, Finding { scene, tick, fault: :speeding(drone, step) })
-      }
-
-      if at.z < 0 {
-        note(edit findings, Finding { scene, tick, fault: :underground(drone, -at.z) })
-      }
-    }
-
+    prove if findings.is_empty() { keeps_separation(flights, limits.separation, tick) }
+    check_steps(edit findings, before, fleet.positions, limits, scene, tick)
+    prove if findings.is_empty() { keeps_speed(flights, limits, tick) }
     before.copy_from(fleet.positions)
   }
 
   findings
+}
+
+fn check_steps(
+  edit findings: List<Finding>,
+  before: [Point],
+  after: [Point],
+  limits: Limits,
+  scene: Size,
+  tick: Size,
+) {
+  claim if findings.is_empty() {
+    (old findings).is_empty()
+      and every drone, at in after { can_step(place_of(before[drone]), place_of(at), limits) }
+  }
+
+  for drone, at in after {
+    step = at.minus(before[drone])
+    if not is_allowed(step, limits) {
+      note(edit findings, Finding { scene, tick, fault: :speeding(drone, step) })
+    }
+
+    if at.z < 0 {
+      note(edit findings, Finding { scene, tick, fault: :underground(drone, -at.z) })
+    }
+  }
 }
 
 fn is_allowed(step: Vector, limits: Limits) -> Bool {

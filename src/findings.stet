@@ -25,6 +25,8 @@ pub data Finding { scene: Size, tick: Size, fault: Fault }
 
 // Keeps the worst fault of each kind in each scene, or the earliest of the worst.
 pub fn note(edit findings: List<Finding>, finding: Finding) {
+  claim not findings.is_empty()
+
   (kind, severity) = finding.fault.rank()
   same =
     findings.find_last_where(kept => kept.scene == finding.scene and kept.fault.rank().0 == kind)

@@ -53,6 +53,25 @@ pub spec fn along(start: Place, segments: [Segment], tick: Int) -> Place {
   }
 }
 
+pub spec fn duration(segments: [Segment]) -> Int { segments.sum(segment => segment.ticks()) }
+
+pub proof fn comes_to_rest(start: Place, segments: [Segment], end: Int, later: Int) {
+  require duration(segments) <= end <= later
+  claim along(start, segments, later) == along(start, segments, end)
+  decreases segments.size
+
+  if segments.is_empty() { return }
+  ticks = segments[0].ticks()
+  prove duration(segments) == ticks + duration(segments[1..])
+  match segments[0] {
+    :hover(_) => comes_to_rest(start, segments[1..], end - ticks, later - ticks)
+    :curve(curve) => {
+      prove on_curve(start, curve, ticks) == place_of(curve.end) by { cases curve.power }
+      comes_to_rest(place_of(curve.end), segments[1..], end - ticks, later - ticks)
+    }
+  }
+}
+
 pub spec fn place_at(flight: Flight, tick: Int) -> Place {
   along(place_of(flight.start), flight.segments, tick)
 }

@@ -1,5 +1,8 @@
 // What an accepted show promises, in terms of the flights' formulas. Only claims use this.
-import ./formula { Place }
+import ./flight { Flight }
+import ./formula { Place, Wait, comes_to_rest, duration, place_at, place_of }
+import ./show { Limits }
+import ./space { ticks_per_second }
 
 pub spec fn gap_squared(a: Place, b: Place) -> Int {
   (a.x - b.x) * (a.x - b.x) + (a.y - b.y) * (a.y - b.y) + (a.z - b.z) * (a.z - b.z)
@@ -8,4 +11,61 @@ pub spec fn gap_squared(a: Place, b: Place) -> Int {
 pub spec fn are_apart(a: Place, b: Place, separation: Int) -> Bool {
   opaque
   gap_squared(a, b) >= separation * separation
+}
+
+// Whether a drone may go from one place to the other in a tick.
+pub spec fn can_step(from: Place, to: Place, limits: Limits) -> Bool {
+  opaque
+  gap_squared(from, to) * ticks_per_second * ticks_per_second <= limits.speed * limits.speed
+    and (to.z - from.z) * ticks_per_second <= limits.climb
+    and (from.z - to.z) * ticks_per_second <= limits.descent
+    and to.z >= 0
+}
+
+pub spec fn keeps_separation(flights: [Flight], separation: Int, tick: Int) -> Bool {
+  every second in 0..flights.size {
+    every first in 0..second {
+      are_apart(place_at(flights[first], tick), place_at(flights[second], tick), separation)
+    }
+  }
+}
+
+pub spec fn keeps_speed(flights: [Flight], limits: Limits, tick: Int) -> Bool {
+  every flight in flights {
+    can_step(place_at(flight, tick - 1), place_at(flight, tick), limits)
+  }
+}
+
+pub spec fn is_safe_on(flights: [Flight], limits: Limits, tick: Int) -> Bool {
+  opaque
+  keeps_separation(flights, limits.separation, tick) and keeps_speed(flights, limits, tick)
+}
+
+// The rules hold on every tick, even after the show has ended.
+pub spec fn is_safe(flights: [Flight], limits: Limits) -> Bool {
+  opaque
+  every wait: Wait { is_safe_on(flights, limits, wait.ticks) }
+}
+
+// Nothing moves after the last tick, so there's no need to look further.
+pub proof fn stays_safe(flights: [Flight], limits: Limits, end: Size) {
+  require every flight in flights { duration(flight.segments) <= end }
+  require every tick in 0..=end { is_safe_on(flights, limits, tick) }
+  claim is_safe(flights, limits)
+
+  prove every wait: Wait { is_safe_on(flights, limits, wait.ticks) } by {
+    if wait.ticks > end {
+      prove every flight in flights {
+        place_at(flight, wait.ticks) == place_at(flight, end)
+          and place_at(flight, wait.ticks - 1) == place_at(flight, end)
+      } by {
+        comes_to_rest(place_of(flight.start), flight.segments, end, wait.ticks)
+        comes_to_rest(place_of(flight.start), flight.segments, end, wait.ticks - 1)
+      }
+
+      prove is_safe_on(flights, limits, end)
+      prove keeps_separation(flights, limits.separation, wait.ticks)
+      prove keeps_speed(flights, limits, wait.ticks)
+    }
+  }
 }

@@ -2,6 +2,7 @@
 import ./flight { Flight }
 import ./flight_file { Damage }
 import ./formation
+import ./formula { duration }
 import ./show { Show, Spot }
 
 // A transition, and then the picture that it leads to, which is held from `arrival` to `end`,
@@ -13,9 +14,21 @@ pub data Misfit { drone: Int, message: Text }
 
 pub data Performance { flights: List<Flight>, pads: List<Spot>, scenes: List<Scene> }
 
+pub spec fn are_unpacked(flights: [Flight], files: [List<u8>]) -> Bool {
+  flights.size == files.size and every index, file in files {
+    flight_file.unpack(file) returns flight and flight == flights[index]
+  }
+}
+
 // `files` has each drone's file, in order.
 pub fn load(show: Show, files: [List<u8>]) -> Performance fails Misfit {
   require files.size == show.drones
+  claim if succeeds { are_unpacked(result.flights, files) }
+  claim if succeeds {
+    result.scenes.size > 0 and every flight in result.flights {
+      duration(flight.segments) <= result.scenes[result.scenes.size - 1].end
+    }
+  }
 
   var flights = List<Flight>()
   for index, file in files {
