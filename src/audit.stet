@@ -5,8 +5,8 @@ import ./fleet { Fleet }
 import ./flight { Flight }
 import ./formula { place_at, place_of }
 import ./proximity { Watch }
-import ./rules { can_step, is_safe, is_safe_on, keeps_separation, keeps_speed, stays_safe }
-import ./schedule { Performance, Scene, are_unpacked }
+import ./rules { can_step, is_safe, is_safe_on, keeps_separation, keeps_speed, shows, stays_safe }
+import ./schedule { Performance, Scene, are_unpacked, follow_show }
 import ./show { Limits, Show, Spot }
 import ./space { Point, Vector, dark, ticks_per_second }
 
@@ -14,10 +14,18 @@ pub data Verdict { performance: Performance, findings: List<Finding> }
 
 pub fn Verdict.is_accepted(self) -> Bool { @findings.is_empty() }
 
+spec fn is_held(flights: [Flight], scene: Scene) -> Bool {
+  every tick in scene.arrival..=scene.end { shows(flights, scene.spots, tick) }
+}
+
 pub fn audit(show: Show, files: [List<u8>]) -> Verdict {
   require files.size == show.drones
   claim if succeeds { are_unpacked(result.performance.flights, files) }
+  claim if succeeds { follow_show(result.performance.scenes, show) }
   claim if succeeds and result.is_accepted() { is_safe(result.performance.flights, show.limits) }
+  claim if succeeds and result.is_accepted() {
+    every scene in result.performance.scenes { is_held(result.performance.flights, scene) }
+  }
 
   performance = schedule.load(show, files)
   findings =
@@ -97,6 +105,10 @@ fn is_allowed(step: Vector, limits: Limits) -> Bool {
 }
 
 fn check_pictures(performance: Performance) -> List<Finding> {
+  claim if result.is_empty() {
+    every scene in performance.scenes { is_held(performance.flights, scene) }
+  }
+
   var findings = List<Finding>(), fleet = Fleet(performance.flights)
   if picture_fault(fleet, performance.pads, cast(fleet, performance.pads)) is some(fault) {
     note(edit findings, Finding { scene: 0, tick: 0, fault })
@@ -135,6 +147,8 @@ fn cast(fleet: Fleet, spots: [Spot]) -> Roles {
 }
 
 fn picture_fault(fleet: Fleet, spots: [Spot], roles: Roles) -> Fault? {
+  claim if result is none { shows(fleet.flights, spots, fleet.tick) }
+
   for index, spot in spots {
     drone = roles.drones[index] else return :unfilled(spot)
     if fleet.positions[drone] != spot.at or fleet.color(drone) != spot.color {

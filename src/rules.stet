@@ -1,8 +1,8 @@
 // What an accepted show promises, in terms of the flights' formulas. Only claims use this.
 import ./flight { Flight }
-import ./formula { Place, Wait, comes_to_rest, duration, place_at, place_of }
-import ./show { Limits }
-import ./space { ticks_per_second }
+import ./formula { Place, Wait, comes_to_rest, duration, place_at, place_of, shade_at, shade_of }
+import ./show { Limits, Spot }
+import ./space { dark, ticks_per_second }
 
 pub spec fn gap_squared(a: Place, b: Place) -> Int {
   (a.x - b.x) * (a.x - b.x) + (a.y - b.y) * (a.y - b.y) + (a.z - b.z) * (a.z - b.z)
@@ -68,4 +68,40 @@ pub proof fn stays_safe(flights: [Flight], limits: Limits, end: Size) {
       prove keeps_speed(flights, limits, wait.ticks)
     }
   }
+}
+
+pub spec fn is_at(flight: Flight, spot: Spot, tick: Int) -> Bool {
+  place_at(flight, tick) == place_of(spot.at)
+}
+
+// Every point has a drone in its color, and every drone that isn't on a point is dark.
+pub spec fn shows(flights: [Flight], spots: [Spot], tick: Int) -> Bool {
+  opaque
+  are_filled(flights, spots, tick) and spares_are_dark(flights, spots, tick)
+}
+
+spec fn are_filled(flights: [Flight], spots: [Spot], tick: Int) -> Bool {
+  every spot in spots {
+    any flight in flights {
+      is_at(flight, spot, tick) and shade_at(flight, tick) == shade_of(spot.color)
+    }
+  }
+}
+
+spec fn spares_are_dark(flights: [Flight], spots: [Spot], tick: Int) -> Bool {
+  every flight in flights {
+    shade_at(flight, tick) == shade_of(dark) or any spot in spots { is_at(flight, spot, tick) }
+  }
+}
+
+// No point can have two drones.
+pub proof fn no_place_is_shared(
+  flights: [Flight],
+  limits: Limits,
+  wait: Wait,
+  first: Size,
+  second: Size,
+) {
+  require is_safe(flights, limits), first < second < flights.size
+  claim place_at(flights[first], wait.ticks) != place_at(flights[second], wait.ticks)
 }

@@ -3,7 +3,7 @@ import ./flight { Flight }
 import ./flight_file { Damage }
 import ./formation
 import ./formula { duration }
-import ./show { Show, Spot }
+import ./show { Picture, Show, Spot }
 
 // A transition, and then the picture that it leads to, which is held from `arrival` to `end`,
 // including both. The landing is a scene too, and its picture is the dark launch pads.
@@ -20,12 +20,29 @@ pub spec fn are_unpacked(flights: [Flight], files: [List<u8>]) -> Bool {
   }
 }
 
+// The scenes follow each other with no gap, and hold the show's pictures for as long as it says.
+pub spec fn follow_show(scenes: [Scene], show: Show) -> Bool {
+  scenes.size == show.pictures.size + 1
+    and scenes[0].departure == 0
+    and every index, picture in show.pictures {
+      is_scene_of(scenes[index], picture) and scenes[index + 1].departure == scenes[index].end
+    }
+}
+
+spec fn is_scene_of(scene: Scene, picture: Picture) -> Bool {
+  scene.spots == picture.spots
+    and scene.departure < scene.arrival
+    and scene.end == scene.arrival + picture.hold
+    and if picture.fly is some(ticks) { scene.arrival == scene.departure + ticks }
+}
+
 // `files` has each drone's file, in order.
 pub fn load(show: Show, files: [List<u8>]) -> Performance fails Misfit {
   require files.size == show.drones
   claim if succeeds { are_unpacked(result.flights, files) }
+  claim if succeeds { follow_show(result.scenes, show) }
   claim if succeeds {
-    result.scenes.size > 0 and every flight in result.flights {
+    every flight in result.flights {
       duration(flight.segments) <= result.scenes[result.scenes.size - 1].end
     }
   }
@@ -61,6 +78,8 @@ pub fn load(show: Show, files: [List<u8>]) -> Performance fails Misfit {
 
 // The show says how long each picture is held, and the flights how long it takes to reach.
 fn lay_out(show: Show, flight: Flight, pads: [Spot]) -> List<Scene> {
+  claim if succeeds { follow_show(result, show) }
+
   if flight.transitions.size != show.pictures.size + 1 {
     fail Misfit { drone: flight.drone, message: "it's for a different number of pictures" }
   }
