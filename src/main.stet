@@ -38,6 +38,11 @@ const accepted = 0
 const rejected = 1
 const failed = 2
 
+// Flights are saved only if those very bytes were audited and accepted.
+claim before output.save_flights(_, saved) {
+  any audit(_, files) returned verdict { files == saved and verdict.is_accepted() }
+}
+
 fn read_show(path: Path) -> Show {
   show_file.parse(io.read_text(path)) catch Mistake(mistake) {
     fail BadInput { message: "{path}:{mistake.line}: {mistake.message}" }
@@ -45,6 +50,10 @@ fn read_show(path: Path) -> Show {
 }
 
 fn plan_show(path: Path, folder: Path, options: ViewOptions) -> u8 {
+  claim if succeeds and result == accepted {
+    any audit(_, _) returned verdict { verdict.is_accepted() }
+  }
+
   show = read_show(path)
   io.make_folders(folder)
   _lock = io.lock("{folder}/")
@@ -83,6 +92,10 @@ fn save_views(folder: Path, show: Show, verdict: Verdict, options: ViewOptions) 
 }
 
 fn check_show(path: Path, folder: Path) -> u8 {
+  claim if succeeds and result == accepted {
+    any audit(_, _) returned verdict { verdict.is_accepted() }
+  }
+
   show = read_show(path)
   _lock = io.lock("{folder}/", shared: true)
   count = output.count_flights(folder)
