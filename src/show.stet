@@ -1,6 +1,6 @@
 // What a designer asks for.
 import ./flight { FleetSize, TransitionTicks }
-import ./space { Color, Point }
+import ./space { Color, Point, ticks_per_second }
 
 // Pictures stay within 1 km of the launch site. With these ranges, that leaves room in a flight
 // file's 4 km for launch pads, spare drones and detours.
@@ -18,6 +18,11 @@ pub type Speed = Int where min_speed <= it <= max_speed  // in millimeters a sec
 pub type HoldTicks = Int where 0 <= it < 1 << 20
 
 pub data Limits { separation: Separation, speed: Speed, climb: Speed, descent: Speed }
+
+// No drone can cover more than half the separation in a tick.
+pub spec fn Limits.rules_out_slipping_through(self) -> Bool {
+  2 * @speed <= @separation * ticks_per_second
+}
 
 // One colored point of a picture.
 pub data Spot { at: Point, color: Color }

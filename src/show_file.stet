@@ -16,6 +16,8 @@ const max_name_size = 64
 const name_characters = ascii_set_where(c => c is 'a'..='z' | 'A'..='Z' | '0'..='9' | '-' | '_')
 
 pub fn parse(text: Str) -> Show fails Mistake {
+  claim if succeeds { result.limits.rules_out_slipping_through() }
+
   var header = Header {}, pictures = List<Picture>(), draft: Draft? = none
   lines = text.trim_prefix("\u{feff}").lines()
   for index, line in lines {
