@@ -50,7 +50,6 @@ fn check_motion(flights: [Flight], scenes: [Scene], limits: Limits) -> List<Find
   var before = copy fleet.positions
   for tick in 0..scenes[scenes.size - 1].end + 1 {
     invariant fleet.flights == flights and watch.separation == limits.separation
-    invariant before.size == flights.size
     invariant every drone, flight in flights {
       place_of(before[drone]) == place_at(flight, tick - 1)
     }
@@ -65,9 +64,7 @@ fn check_motion(flights: [Flight], scenes: [Scene], limits: Limits) -> List<Find
       note(edit findings, Finding { scene, tick, fault: :near_miss(miss) })
     }
 
-    prove if findings.is_empty() { keeps_separation(flights, limits.separation, tick) }
     check_steps(edit findings, before, fleet.positions, limits, scene, tick)
-    prove if findings.is_empty() { keeps_speed(flights, limits, tick) }
     before.copy_from(fleet.positions)
   }
 

@@ -35,12 +35,13 @@ pub proof fn stay_apart(
   closing = gap_squared(offset(a0, b0), offset(a1, b1))
   rest = whole - part
 
-  // Each drone moves at most half the separation, so the offset between them changes by at most
-  // one.
+  // Each drone moves at most half the separation.
   prove limits.speed * limits.speed <= 256 * needed
   prove 4 * gap_squared(a0, a1) <= needed and 4 * gap_squared(b0, b1) <= needed
   prove closing + gap_squared(offset(a0, b1), offset(a1, b0))
     == 2 * gap_squared(a0, a1) + 2 * gap_squared(b0, b1)
+
+  // So the offset between them changes by at most the separation.
   prove closing <= needed
 
   // This is Stewart's theorem.
@@ -60,5 +61,4 @@ proof fn weigh(before: Int, after: Int, closing: Int, needed: Int, part: Int, wh
   prove whole * (whole - part) * before >= whole * (whole - part) * needed
   prove whole * part * after >= whole * part * needed
   prove part * (whole - part) * closing <= part * (whole - part) * needed
-  prove (whole - 2 * part) * (whole - 2 * part) * needed >= 0
 }

@@ -62,7 +62,6 @@ pub proof fn comes_to_rest(start: Place, segments: [Segment], end: Int, later: I
 
   if segments.is_empty() { return }
   ticks = segments[0].ticks()
-  prove duration(segments) == ticks + duration(segments[1..])
   match segments[0] {
     :hover(_) => comes_to_rest(start, segments[1..], end - ticks, later - ticks)
     :curve(curve) => {

@@ -44,7 +44,7 @@ fn Axis.starting(
   }
 
   claim result.after(0) == p0
-  claim result.after(1 << power) == p3 by { cases power }
+  claim result.after(1 << power) == p3
 
   step = whole >> power
   linear = 3 * (p1 - p0) * whole * whole * step

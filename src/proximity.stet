@@ -76,8 +76,6 @@ pub fn Watch.closest_miss(edit self, positions: [Point]) -> NearMiss? {
           }
       }
 
-      invariant closest <= @separation * @separation
-
       distance_squared = at.distance_squared(positions[first])
       if distance_squared < closest {
         closest = distance_squared

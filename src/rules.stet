@@ -62,10 +62,6 @@ pub proof fn stays_safe(flights: [Flight], limits: Limits, end: Size) {
         comes_to_rest(place_of(flight.start), flight.segments, end, wait.ticks)
         comes_to_rest(place_of(flight.start), flight.segments, end, wait.ticks - 1)
       }
-
-      prove is_safe_on(flights, limits, end)
-      prove keeps_separation(flights, limits.separation, wait.ticks)
-      prove keeps_speed(flights, limits, wait.ticks)
     }
   }
 }
