@@ -5,7 +5,7 @@ import ./fleet { Fleet }
 import ./flight { Flight }
 import ./formula { place_at, place_of }
 import ./proximity { Watch }
-import ./rules { can_step, is_safe, is_safe_on, keeps_separation, keeps_speed, shows, stays_safe }
+import ./rules { can_step, is_safe, is_safe_on, shows, stays_safe }
 import ./schedule { Performance, Scene, are_unpacked, follow_show }
 import ./show { Limits, Show, Spot }
 import ./space { Point, Vector, dark, ticks_per_second }

@@ -22,7 +22,7 @@ pub spec fn can_step(from: Place, to: Place, limits: Limits) -> Bool {
     and to.z >= 0
 }
 
-pub spec fn keeps_separation(flights: [Flight], separation: Int, tick: Int) -> Bool {
+spec fn keeps_separation(flights: [Flight], separation: Int, tick: Int) -> Bool {
   every second in 0..flights.size {
     every first in 0..second {
       are_apart(place_at(flights[first], tick), place_at(flights[second], tick), separation)
@@ -30,7 +30,7 @@ pub spec fn keeps_separation(flights: [Flight], separation: Int, tick: Int) -> B
   }
 }
 
-pub spec fn keeps_speed(flights: [Flight], limits: Limits, tick: Int) -> Bool {
+spec fn keeps_speed(flights: [Flight], limits: Limits, tick: Int) -> Bool {
   every flight in flights {
     can_step(place_at(flight, tick - 1), place_at(flight, tick), limits)
   }
