@@ -50,10 +50,6 @@ fn read_show(path: Path) -> Show {
 }
 
 fn plan_show(path: Path, folder: Path, options: ViewOptions) -> u8 {
-  claim if succeeds and result == accepted {
-    any audit(_, _) returned verdict { verdict.is_accepted() }
-  }
-
   show = read_show(path)
   io.make_folders(folder)
   _lock = io.lock("{folder}/")
@@ -92,10 +88,6 @@ fn save_views(folder: Path, show: Show, verdict: Verdict, options: ViewOptions) 
 }
 
 fn check_show(path: Path, folder: Path) -> u8 {
-  claim if succeeds and result == accepted {
-    any audit(_, _) returned verdict { verdict.is_accepted() }
-  }
-
   show = read_show(path)
   _lock = io.lock("{folder}/", shared: true)
   count = output.count_flights(folder)
@@ -130,6 +122,10 @@ fn trace_flight(path: Path) {
 }
 
 fn run(command: Command) -> u8 {
+  claim if succeeds and result == 0 and command is not :trace(_) {
+    any audit(_, _) returned verdict { verdict.is_accepted() }
+  }
+
   match command {
     :plan(show, folder, options) => plan_show(show.path(), folder.path(), options)
     :check(show, folder) => check_show(show.path(), folder.path())
