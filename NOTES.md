@@ -3,6 +3,7 @@
 ## Open questions
 - SPEC.md asks for separation "on every tick", and says nothing of the time between ticks. So that no drone can slip through another unseen, a show is refused if a drone could cover more than half the separation in one tick. Should the full separation hold between ticks too?
 - SPEC.md doesn't say which "speed limits" there are. A show has three: overall speed, climb and descent. Should acceleration be limited too? Drones ease in and out of every move, but nothing checks by how much.
+- SPEC.md says that "spare drones stay dark". That's required while a picture is held. In a transition, a drone that becomes a spare takes a second to fade out, and one that joins the next picture lights up on its way. Should either be dark for the whole trip?
 
 ## Rules that must always hold
 1. In an accepted show, no two drones are ever closer than the separation, on any tick.
@@ -12,3 +13,16 @@
 5. A flight plays back exactly on the curves that were packed, with no drift, however long it is.
 6. Every transition that couldn't be solved is named in the report.
 7. A damaged flight file is refused, and never crashes the reader.
+
+## Other rules
+- Drones start dark on a square of pads around the origin, two separations apart. The show ends with a landing, in which a drone may take any pad.
+- Spare drones wait in a wall four separations behind the picture.
+- Lit drones dim to 40% while they travel.
+- If delays and detours can't clear a transition, its formations swell before the trip and shrink after it, when there's time for that.
+- The search for delays and detours has a budget, so a transition that's reported as unsolved may still have a solution.
+- The same show always gets the same flights.
+- A picture is bad input if it has no points, more points than there are drones, or two points closer than the separation.
+- Lengths have at most three decimals. A comment takes a whole line, and a picture's name has at most 64 characters.
+- A rejected plan still gets its views and report, and it removes the flights of an earlier plan in that folder. Files that the program didn't name are left alone.
+- The report is written last, so a folder that has one is complete. Commands on one folder wait for each other.
+- A report gives only the worst fault of each kind in each transition. A fault during a picture's hold counts against the transition that led to it.
