@@ -38,9 +38,51 @@ const accepted = 0
 const rejected = 1
 const failed = 2
 
-// Flights are saved only if those very bytes were audited and accepted.
-claim before output.save_flights(_, saved) {
-  any audit(_, files) returned verdict { files == saved and verdict.is_accepted() }
+// The show is what the parser made of this file's text.
+spec fn was_read(show: Show, path: Path) -> Bool {
+  any io.read_text(source, _) returned text {
+    source == path
+      and any show_file.parse(input) returned parsed { input == text and parsed == show }
+  }
+}
+
+// These very bytes were accepted by an audit against the show in this file.
+spec fn were_accepted(files: [List<u8>], path: Path) -> Bool {
+  any audit(show, audited) returned verdict {
+    audited == files and was_read(show, path) and verdict.is_accepted()
+  }
+}
+
+// Only `plan` saves flights, in the folder that it was given, and once they're accepted for its
+// show.
+claim before output.save_flights(target, files) {
+  any cli.read<Command> returned :plan(show, folder, _) {
+    target == folder.path() and were_accepted(files, show.path())
+  }
+}
+
+// A new way to write files has to be listed here, so that it can't get around that rule unnoticed.
+claim never uses files except [
+  files.read,
+  io.make_folders,
+  io.lock,
+  output.clear,
+  output.save_flights,
+  save_views,
+  output.finish,
+]
+
+// What an exit with 0 tells the user.
+spec fn was_carried_out(command: Command) -> Bool {
+  match command {
+    :plan(show, folder, _) => any output.save_flights(target, files) returned _ {
+      target == folder.path() and were_accepted(files, show.path())
+    }
+    :check(show, folder) => any output.read_flights(source, _) returned files {
+      source == folder.path() and were_accepted(files, show.path())
+    }
+    :trace(_) => true
+  }
 }
 
 fn read_show(path: Path) -> Show {
@@ -122,9 +164,7 @@ fn trace_flight(path: Path) {
 }
 
 fn run(command: Command) -> u8 {
-  claim if succeeds and result == 0 and command is not :trace(_) {
-    any audit(_, _) returned verdict { verdict.is_accepted() }
-  }
+  claim if succeeds and result == 0 { was_carried_out(command) }
 
   match command {
     :plan(show, folder, options) => plan_show(show.path(), folder.path(), options)
@@ -137,6 +177,10 @@ fn run(command: Command) -> u8 {
 }
 
 fn main() -> u8 {
+  claim if result == 0 {
+    cli.read failed _ or any cli.read<Command> returned command { was_carried_out(command) }
+  }
+
   command = cli.read<Command>("lanterns") catch e { return cli.report(e) }
   run(command) catch e {
     match e {

@@ -50,6 +50,15 @@ pub fn save_view(folder: Path, view: View, scene: Size, name: Str, image: Image)
 }
 
 pub fn save_flights(folder: Path, files: [List<u8>]) {
+  claim never uses files except [io.make_folders, io.save]
+  claim before io.save(path, saved, _) {
+    any index, file in files { path == flight_path(folder, index + 1) and saved == file }
+  }
+
+  claim if succeeds {
+    every index, file in files { io.save(flight_path(folder, index + 1), file) returned _ }
+  }
+
   io.make_folders("{folder}/flights")
   for index, file in files {
     io.save(flight_path(folder, index + 1), file, durable: false)
@@ -67,5 +76,13 @@ pub fn count_flights(folder: Path) -> Int {
 }
 
 pub fn read_flights(folder: Path, drones: Size) -> List<List<u8>> {
+  claim if succeeds {
+    result.size == drones and every index, file in result {
+      any io.read(path, _) returned contents {
+        path == flight_path(folder, index + 1) and contents == file
+      }
+    }
+  }
+
   List.filled_by(drones, index => io.read(flight_path(folder, index + 1)))
 }
