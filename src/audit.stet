@@ -107,16 +107,17 @@ fn check_pictures(performance: Performance) -> List<Finding> {
   }
 
   var findings = List<Finding>(), fleet = Fleet(performance.flights)
-  if picture_fault(fleet, performance.pads, cast(fleet, performance.pads)) is some(fault) {
+  var roles = Roles(fleet, performance.pads)
+  if picture_fault(fleet, performance.pads, edit roles) is some(fault) {
     note(edit findings, Finding { scene: 0, tick: 0, fault })
   }
 
   for index, scene in performance.scenes {
     fleet.advance_to(scene.arrival)
-    roles = cast(fleet, scene.spots)
+    roles = Roles(fleet, scene.spots)
     for tick in scene.arrival..=scene.end {
       fleet.advance_to(tick)
-      if picture_fault(fleet, scene.spots, roles) is some(fault) {
+      if picture_fault(fleet, scene.spots, edit roles) is some(fault) {
         note(edit findings, Finding { scene: index, tick, fault })
       }
     }
@@ -125,37 +126,38 @@ fn check_pictures(performance: Performance) -> List<Finding> {
   findings
 }
 
-// Which drone is on each point as a picture begins, and which point each drone is on. They're only
-// where to look, so a wrong one can't get a picture accepted.
-data Roles { drones: List<Size?>, spots: List<Size?> }
+// Which drone was last seen on each point, and which point each drone was last seen on. They're
+// only where to look first, so a wrong one can neither hide a fault nor invent one.
+data Roles { drones: List<Size>, spots: List<Size?> }
 
-fn cast(fleet: Fleet, spots: [Spot]) -> Roles {
-  var drone_at = Map<Point, Size>()
-  for drone, at in fleet.positions { drone_at[at] = drone }
-
-  var roles = Roles { drones: [], spots: List.filled(fleet.positions.size, none) }
-  for index, spot in spots {
-    found = drone_at.get(spot.at)
-    roles.drones.push(found)
-    if found is some(drone) { roles.spots[drone] = index }
-  }
-
-  roles
+fn Roles.new(fleet: Fleet, spots: [Spot]) -> Roles {
+  Roles { drones: List.filled(spots.size, 0), spots: List.filled(fleet.positions.size, none) }
 }
 
-fn picture_fault(fleet: Fleet, spots: [Spot], roles: Roles) -> Fault? {
+fn picture_fault(fleet: Fleet, spots: [Spot], edit roles: Roles) -> Fault? {
   claim if result is none { shows(fleet.flights, spots, fleet.tick) }
 
   for index, spot in spots {
-    drone = roles.drones[index] else return :unfilled(spot)
-    if fleet.positions[drone] != spot.at or fleet.color(drone) != spot.color {
-      return :unfilled(spot)
-    }
+    if fills(fleet, roles.drones[index], spot) { continue }
+    roles.drones[index] = find_filler(fleet, spot) else return :unfilled(spot)
   }
 
   for drone, at in fleet.positions {
     if roles.spots[drone] is some(index) and spots[index].at == at { continue }
-    if fleet.color(drone) != dark { return :stray_light(drone) }
+    if fleet.color(drone) == dark { continue }
+    roles.spots[drone] = spots.find_where(spot => spot.at == at) else return :stray_light(drone)
+  }
+
+  none
+}
+
+fn fills(fleet: Fleet, drone: Size, spot: Spot) -> Bool {
+  fleet.positions[drone] == spot.at and fleet.color(drone) == spot.color
+}
+
+fn find_filler(fleet: Fleet, spot: Spot) -> Size? {
+  for drone in 0..fleet.positions.size {
+    if fills(fleet, drone, spot) { return drone }
   }
 
   none

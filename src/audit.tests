@@ -100,3 +100,21 @@ test "drones start and end on the pads" {
   astray = Flight { ..flight_with(1, [], []), start: Point(1001, -1000, 0) }
   expect faults(flight_with(0, [], lit(64, 96)), astray) == [(0, 0, :unfilled(pad))]
 }
+
+fn picture_faults(first: Flight, second: Flight) -> List<(Int, Int, Fault)> {
+  faults(first, second).filter(found => found.2 is :unfilled(_) | :stray_light(_))
+}
+
+const to_first_pad = Vector(-2000, 0, 0)
+const to_second_pad = Vector(2000, 0, 0)
+
+test "a point isn't called unfilled, or its drone a stray, when a second drone is on it" {
+  tick = each(64, 70)
+  intruder = flight_with(1, [(tick, to_first_pad)], [(tick, each(dark, red))])
+  expect picture_faults(flight_with(0, [], lit(64, 96)), intruder) == []
+}
+
+test "a point isn't called unfilled when another drone has taken it over" {
+  first = flight_with(0, [(96, to_second_pad)], lit(64, 95))
+  expect picture_faults(first, flight_with(1, [(96, to_first_pad)], lit(96, 96))) == []
+}
