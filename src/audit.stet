@@ -3,9 +3,10 @@
 import ./findings { Fault, Finding, note }
 import ./fleet { Fleet }
 import ./flight { Flight }
+import ./formation { launch_pads }
 import ./formula { place_at, place_of }
 import ./proximity { Watch }
-import ./rules { can_step, is_safe, is_safe_on, shows, stays_safe }
+import ./rules { are_parked, can_step, full_pads_hold_all, is_safe, is_safe_on, shows, stays_safe }
 import ./schedule { Performance, Scene, are_unpacked, follow_show }
 import ./show { Limits, Show, Spot }
 import ./space { Point, Vector, dark, ticks_per_second }
@@ -18,24 +19,40 @@ spec fn is_held(flights: [Flight], scene: Scene) -> Bool {
   every tick in scene.arrival..=scene.end { shows(flights, scene.spots, tick) }
 }
 
+spec fn starts_and_ends_parked(performance: Performance) -> Bool {
+  not performance.scenes.is_empty()
+    and are_parked(performance.flights, performance.pads, 0)
+    and are_parked(performance.flights, performance.pads, performance.last_tick())
+}
+
 pub fn audit(show: Show, files: [List<u8>]) -> Verdict {
   require files.size == show.drones
   claim if succeeds { are_unpacked(result.performance.flights, files) }
-  claim if succeeds { follow_show(result.performance.scenes, show) }
+  claim if succeeds {
+    result.performance.pads == launch_pads(show.drones, show.limits.separation)
+  }
+
+  claim if succeeds {
+    follow_show(result.performance.scenes, show, result.performance.pads)
+  }
+
   claim if succeeds and result.is_accepted() { is_safe(result.performance.flights, show.limits) }
   claim if succeeds and result.is_accepted() {
     every scene in result.performance.scenes { is_held(result.performance.flights, scene) }
   }
 
+  claim if succeeds and result.is_accepted() { starts_and_ends_parked(result.performance) }
+
   performance = schedule.load(show, files)
   findings =
     check_motion(performance.flights, performance.scenes, show.limits) + check_pictures(performance)
   prove if findings.is_empty() { is_safe(performance.flights, show.limits) } by {
-    stays_safe(
-      performance.flights,
-      show.limits,
-      performance.scenes[performance.scenes.size - 1].end,
-    )
+    stays_safe(performance.flights, show.limits, performance.last_tick())
+  }
+
+  prove if findings.is_empty() { starts_and_ends_parked(performance) } by {
+    full_pads_hold_all(performance.flights, performance.pads, 0)
+    full_pads_hold_all(performance.flights, performance.pads, performance.last_tick())
   }
 
   Verdict { performance, findings }
@@ -102,6 +119,7 @@ fn is_allowed(step: Vector, limits: Limits) -> Bool {
 }
 
 fn check_pictures(performance: Performance) -> List<Finding> {
+  claim if result.is_empty() { shows(performance.flights, performance.pads, 0) }
   claim if result.is_empty() {
     every scene in performance.scenes { is_held(performance.flights, scene) }
   }

@@ -9,6 +9,10 @@ const gap_behind_picture = 4
 
 // Returns a square of pads on the ground, around the origin.
 pub fn launch_pads(drones: FleetSize, separation: Separation) -> List<Spot> {
+  claim result.size == drones
+  claim every pad in result { pad.at.z == 0 and pad.color == dark }
+  claim result.all_distinct(pad => pad.at)
+
   spacing = grid_spacing * separation
   columns = columns_for(drones)
   left = -(columns - 1) * spacing / 2

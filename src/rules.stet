@@ -101,3 +101,21 @@ pub proof fn no_place_is_shared(
   require is_safe(flights, limits), first < second < flights.size
   claim place_at(flights[first], wait.ticks) != place_at(flights[second], wait.ticks)
 }
+
+// Every drone is dark, and on one of the pads.
+pub spec fn are_parked(flights: [Flight], pads: [Spot], tick: Int) -> Bool {
+  opaque
+  every flight in flights {
+    shade_at(flight, tick) == shade_of(dark) and any pad in pads { is_at(flight, pad, tick) }
+  }
+}
+
+// There are as many pads as drones, so once each pad has a dark drone, there's none left over.
+pub proof fn full_pads_hold_all(flights: [Flight], pads: [Spot], tick: Int) {
+  require shows(flights, pads, tick), pads.size == flights.size
+  require pads.all_distinct(pad => pad.at), every pad in pads { pad.color == dark }
+  claim are_parked(flights, pads, tick)
+
+  seen = flights.map(flight => (place_at(flight, tick), shade_at(flight, tick)))
+  pigeonhole(pads, pad => (place_of(pad.at), shade_of(dark)), seen)
+}

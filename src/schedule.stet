@@ -14,23 +14,32 @@ pub data Misfit { drone: Int, message: Text }
 
 pub data Performance { flights: List<Flight>, pads: List<Spot>, scenes: List<Scene> }
 
+pub fn Performance.last_tick(self) -> Size { @scenes[@scenes.size - 1].end }
+
 pub spec fn are_unpacked(flights: [Flight], files: [List<u8>]) -> Bool {
   flights.size == files.size and every index, file in files {
     flight_file.unpack(file) returns flight and flight == flights[index]
   }
 }
 
-// The scenes follow each other with no gap, and hold the show's pictures for as long as it says.
-pub spec fn follow_show(scenes: [Scene], show: Show) -> Bool {
+// The scenes follow each other with no gap, hold the show's pictures for as long as it says, and
+// end with a landing on the pads.
+pub spec fn follow_show(scenes: [Scene], show: Show, pads: [Spot]) -> Bool {
   scenes.size == show.pictures.size + 1
     and scenes[0].departure == 0
+    and is_landing(scenes[show.pictures.size], pads)
     and every index, picture in show.pictures {
       is_scene_of(scenes[index], picture) and scenes[index + 1].departure == scenes[index].end
     }
 }
 
+spec fn is_landing(scene: Scene, pads: [Spot]) -> Bool {
+  scene.name == "landing" and scene.spots == pads and scene.departure < scene.arrival == scene.end
+}
+
 spec fn is_scene_of(scene: Scene, picture: Picture) -> Bool {
-  scene.spots == picture.spots
+  scene.name == picture.name
+    and scene.spots == picture.spots
     and scene.departure < scene.arrival
     and scene.end == scene.arrival + picture.hold
     and if picture.fly is some(ticks) { scene.arrival == scene.departure + ticks }
@@ -40,11 +49,13 @@ spec fn is_scene_of(scene: Scene, picture: Picture) -> Bool {
 pub fn load(show: Show, files: [List<u8>]) -> Performance fails Misfit {
   require files.size == show.drones
   claim if succeeds { are_unpacked(result.flights, files) }
-  claim if succeeds { follow_show(result.scenes, show) }
   claim if succeeds {
-    every flight in result.flights {
-      duration(flight.segments) <= result.scenes[result.scenes.size - 1].end
-    }
+    result.pads == formation.launch_pads(show.drones, show.limits.separation)
+  }
+
+  claim if succeeds { follow_show(result.scenes, show, result.pads) }
+  claim if succeeds {
+    every flight in result.flights { duration(flight.segments) <= result.last_tick() }
   }
 
   var flights = List<Flight>()
@@ -78,7 +89,7 @@ pub fn load(show: Show, files: [List<u8>]) -> Performance fails Misfit {
 
 // The show says how long each picture is held, and the flights how long it takes to reach.
 fn lay_out(show: Show, flight: Flight, pads: [Spot]) -> List<Scene> {
-  claim if succeeds { follow_show(result, show) }
+  claim if succeeds { follow_show(result, show, pads) }
 
   if flight.transitions.size != show.pictures.size + 1 {
     fail Misfit { drone: flight.drone, message: "it's for a different number of pictures" }
