@@ -1,5 +1,6 @@
 // Decides whether a show is accepted. It sees only the show and the packed flight files, and trusts
 // nothing that the planner says.
+import ./between_ticks { never_collide, safe_flights_never_collide }
 import ./findings { Fault, Finding, note }
 import ./fleet { Fleet }
 import ./flight { Flight }
@@ -42,6 +43,11 @@ pub fn audit(show: Show, files: [List<u8>]) -> Verdict {
   }
 
   claim if succeeds and result.is_accepted() { starts_and_ends_parked(result.performance) }
+  claim if succeeds and result.is_accepted() and show.limits.rules_out_slipping_through() {
+    never_collide(result.performance.flights, show.limits.separation)
+  } by {
+    safe_flights_never_collide(result.performance.flights, show.limits)
+  }
 
   performance = schedule.load(show, files)
   findings =

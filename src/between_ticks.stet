@@ -1,7 +1,8 @@
 // The audit looks only at ticks. This proves that no collision can hide between two of them, if
 // drones go straight from one tick's place to the next.
-import ./formula { Place }
-import ./rules { are_apart, can_step, gap_squared }
+import ./flight { Flight }
+import ./formula { Place, Wait, place_at }
+import ./rules { are_apart, can_step, gap_squared, is_safe, is_safe_on }
 import ./show { Limits }
 
 // Where a drone is part / whole of the way through a tick, with each coordinate times `whole`.
@@ -13,10 +14,76 @@ spec fn partway(from: Place, to: Place, part: Int, whole: Int) -> Place {
   }
 }
 
+// Any moment of a show, or after it, which is part / whole of the way from one tick to the next.
+spec data Instant { tick: Int, part: Int, whole: Int } where tick >= 0 and 0 <= part <= whole
+
+spec fn scaled_place(flight: Flight, instant: Instant) -> Place {
+  Instant { tick, part, whole } = instant
+  partway(place_at(flight, tick), place_at(flight, tick + 1), part, whole)
+}
+
+spec fn have_room(a: Flight, b: Flight, separation: Int, instant: Instant) -> Bool {
+  opaque
+  4 * gap_squared(scaled_place(a, instant), scaled_place(b, instant))
+    >= 3 * separation * separation * instant.whole * instant.whole
+}
+
+// Every two drones keep √3 / 2 of the separation, at every instant.
+pub spec fn never_collide(flights: [Flight], separation: Int) -> Bool {
+  opaque
+  every instant: Instant {
+    every second in 0..flights.size {
+      every first in 0..second {
+        have_room(flights[first], flights[second], separation, instant)
+      }
+    }
+  }
+}
+
+pub proof fn safe_flights_never_collide(flights: [Flight], limits: Limits) {
+  require is_safe(flights, limits), limits.rules_out_slipping_through()
+  claim never_collide(flights, limits.separation)
+
+  prove every instant: Instant {
+    every second in 0..flights.size {
+      every first in 0..second {
+        have_room(flights[first], flights[second], limits.separation, instant)
+      }
+    }
+  } by {
+    pair_has_room(flights, limits, first, second, instant)
+  }
+}
+
+proof fn pair_has_room(
+  flights: [Flight],
+  limits: Limits,
+  first: Int,
+  second: Int,
+  instant: Instant,
+) {
+  require is_safe(flights, limits), limits.rules_out_slipping_through()
+  require 0 <= first < second < flights.size
+  claim have_room(flights[first], flights[second], limits.separation, instant)
+
+  now = Wait { ticks: instant.tick }
+  next = Wait { ticks: instant.tick + 1 }
+  prove is_safe_on(flights, limits, now.ticks) and is_safe_on(flights, limits, next.ticks)
+  stay_apart(
+    place_at(flights[first], now.ticks),
+    place_at(flights[first], next.ticks),
+    place_at(flights[second], now.ticks),
+    place_at(flights[second], next.ticks),
+    limits,
+    instant.part,
+    instant.whole,
+  )
+}
+
 spec fn offset(a: Place, b: Place) -> Place { Place { x: a.x - b.x, y: a.y - b.y, z: a.z - b.z } }
 
 // As one drone goes from a0 to a1 and another from b0 to b1, they keep √3 / 2 of the separation.
-pub proof fn stay_apart(
+proof fn stay_apart(
   a0: Place,
   a1: Place,
   b0: Place,

@@ -3,6 +3,7 @@ import cli
 import io
 import system
 import ./audit { Verdict, audit }
+import ./between_ticks { never_collide }
 import ./fleet { Fleet }
 import ./flight_file
 import ./light { Light }
@@ -46,10 +47,14 @@ spec fn was_read(show: Show, path: Path) -> Bool {
   }
 }
 
-// These very bytes were accepted by an audit against the show in this file.
+// These very bytes were accepted by an audit against the show in this file. The parser limits the
+// speed, so they can't collide between ticks either.
 spec fn were_accepted(files: [List<u8>], path: Path) -> Bool {
   any audit(show, audited) returned verdict {
-    audited == files and was_read(show, path) and verdict.is_accepted()
+    audited == files
+      and was_read(show, path)
+      and verdict.is_accepted()
+      and never_collide(verdict.performance.flights, show.limits.separation)
   }
 }
 
