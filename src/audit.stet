@@ -1,14 +1,14 @@
 // Decides whether a show is accepted. It sees only the show and the packed flight files, and trusts
 // nothing that the planner says.
 import ./between_ticks { never_collide, safe_flights_never_collide }
-import ./findings { Fault, Finding, note }
+import ./findings { Fault, Finding, blame, note }
 import ./fleet { Fleet }
 import ./flight { Flight }
 import ./formation { launch_pads }
 import ./formula { place_at, place_of }
 import ./proximity { Watch }
 import ./rules { are_parked, can_step, full_pads_hold_all, is_safe, is_safe_on, shows, stays_safe }
-import ./schedule { Performance, Scene, are_unpacked, follow_show }
+import ./schedule { Performance, Scene, are_in_order, are_unpacked, follow_show, scene_at }
 import ./show { Limits, Show, Spot }
 import ./space { Point, Vector, dark, ticks_per_second }
 
@@ -18,6 +18,22 @@ pub fn Verdict.is_accepted(self) -> Bool { @findings.is_empty() }
 
 spec fn is_held(flights: [Flight], scene: Scene) -> Bool {
   every tick in scene.arrival..=scene.end { shows(flights, scene.spots, tick) }
+}
+
+// What "ok" in a report promises of a transition, and of the picture that it leads to.
+spec fn keeps_rules(performance: Performance, scene: Scene, limits: Limits) -> Bool {
+  is_flown_safely(performance.flights, scene, limits, scene.end) and looks_right(performance, scene)
+}
+
+spec fn is_flown_safely(flights: [Flight], scene: Scene, limits: Limits, until: Int) -> Bool {
+  every tick in 0..=until {
+    if scene.spans(tick) { is_safe_on(flights, limits, tick) }
+  }
+}
+
+spec fn looks_right(performance: Performance, scene: Scene) -> Bool {
+  is_held(performance.flights, scene)
+    and if scene.spans(0) { shows(performance.flights, performance.pads, 0) }
 }
 
 spec fn starts_and_ends_parked(performance: Performance) -> Bool {
@@ -37,6 +53,13 @@ pub fn audit(show: Show, files: [List<u8>]) -> Verdict {
     follow_show(result.performance.scenes, show, result.performance.pads)
   }
 
+  // Even in a rejected show, a scene with no finding keeps every rule.
+  claim if succeeds {
+    every index, scene in result.performance.scenes {
+      blame(result.findings, index) or keeps_rules(result.performance, scene, show.limits)
+    }
+  }
+
   claim if succeeds and result.is_accepted() { is_safe(result.performance.flights, show.limits) }
   claim if succeeds and result.is_accepted() {
     every scene in result.performance.scenes { is_held(result.performance.flights, scene) }
@@ -53,6 +76,16 @@ pub fn audit(show: Show, files: [List<u8>]) -> Verdict {
   findings =
     check_motion(performance.flights, performance.scenes, show.limits) + check_pictures(performance)
   prove if findings.is_empty() { is_safe(performance.flights, show.limits) } by {
+    prove every tick in 0..=performance.last_tick() {
+      is_safe_on(performance.flights, show.limits, tick)
+    } by {
+      prove keeps_rules(
+        performance,
+        performance.scenes[scene_at(performance.scenes, tick)],
+        show.limits,
+      )
+    }
+
     stays_safe(performance.flights, show.limits, performance.last_tick())
   }
 
@@ -65,8 +98,9 @@ pub fn audit(show: Show, files: [List<u8>]) -> Verdict {
 }
 
 fn check_motion(flights: [Flight], scenes: [Scene], limits: Limits) -> List<Finding> {
-  claim if result.is_empty() {
-    every tick in 0..=scenes[scenes.size - 1].end { is_safe_on(flights, limits, tick) }
+  proved require are_in_order(scenes)
+  claim every index, scene in scenes {
+    blame(result, index) or is_flown_safely(flights, scene, limits, scene.end)
   }
 
   var findings = List<Finding>(), fleet = Fleet(flights), watch = Watch(limits.separation)
@@ -77,12 +111,12 @@ fn check_motion(flights: [Flight], scenes: [Scene], limits: Limits) -> List<Find
       place_of(before[drone]) == place_at(flight, tick - 1)
     }
 
-    invariant if findings.is_empty() {
-      every done in 0..tick { is_safe_on(flights, limits, done) }
+    invariant every index, each in scenes {
+      blame(findings, index) or is_flown_safely(flights, each, limits, tick - 1)
     }
 
     fleet.advance_to(tick)
-    scene = scenes.partition_point(each => each.end < tick)
+    scene = scene_at(scenes, tick)
     if watch.closest_miss(fleet.positions) is some(miss) {
       note(edit findings, Finding { scene, tick, fault: :near_miss(miss) })
     }
@@ -102,10 +136,12 @@ fn check_steps(
   scene: Size,
   tick: Size,
 ) {
-  claim if findings.is_empty() {
-    (old findings).is_empty()
-      and every drone, at in after { can_step(place_of(before[drone]), place_of(at), limits) }
+  claim every other: Int {
+    if blame(old findings, other) { blame(findings, other) }
   }
+
+  claim blame(findings, scene)
+    or every drone, at in after { can_step(place_of(before[drone]), place_of(at), limits) }
 
   for drone, at in after {
     step = at.minus(before[drone])
@@ -125,9 +161,9 @@ fn is_allowed(step: Vector, limits: Limits) -> Bool {
 }
 
 fn check_pictures(performance: Performance) -> List<Finding> {
-  claim if result.is_empty() { shows(performance.flights, performance.pads, 0) }
-  claim if result.is_empty() {
-    every scene in performance.scenes { is_held(performance.flights, scene) }
+  proved require are_in_order(performance.scenes)
+  claim every index, scene in performance.scenes {
+    blame(result, index) or looks_right(performance, scene)
   }
 
   var findings = List<Finding>(), fleet = Fleet(performance.flights)

@@ -23,9 +23,16 @@ fn Fault.rank(self) -> (Int, Int) {
 
 pub data Finding { scene: Size, tick: Size, fault: Fault }
 
+pub spec fn blame(findings: [Finding], scene: Int) -> Bool {
+  opaque
+  any finding in findings { finding.scene == scene }
+}
+
 // Keeps the worst fault of each kind in each scene, or the earliest of the worst.
 pub fn note(edit findings: List<Finding>, finding: Finding) {
-  claim not findings.is_empty()
+  claim every scene: Int {
+    blame(findings, scene) == (scene == finding.scene or blame(old findings, scene))
+  }
 
   (kind, severity) = finding.fault.rank()
   same =

@@ -9,6 +9,38 @@ import ./show { Picture, Show, Spot }
 // including both. The landing is a scene too, and its picture is the dark launch pads.
 pub data Scene { name: Text, departure: Size, arrival: Size, end: Size, spots: List<Spot> }
 
+// A scene's first tick is the last of the one before it, and counts as that one's.
+pub spec fn Scene.spans(self, tick: Int) -> Bool {
+  @departure < tick <= @end or tick == @departure == 0
+}
+
+pub spec fn are_in_order(scenes: [Scene]) -> Bool {
+  not scenes.is_empty()
+    and scenes[0].departure == 0
+    and (every scene in scenes { scene.departure < scene.arrival <= scene.end })
+    and every index in 1..scenes.size { scenes[index].departure == scenes[index - 1].end }
+}
+
+// Returns the index of the one scene that a tick counts against.
+pub fn scene_at(scenes: [Scene], tick: Size) -> Size {
+  proved require are_in_order(scenes) and tick <= scenes[scenes.size - 1].end
+  claim result < scenes.size
+  claim every index, scene in scenes { scene.spans(tick) == (index == result) } by {
+    if index < result { never_overlap(scenes, index, result) }
+    if index > result { never_overlap(scenes, result, index) }
+  }
+
+  scenes.partition_point(scene => scene.end < tick)
+}
+
+proof fn never_overlap(scenes: [Scene], earlier: Int, later: Int) {
+  require are_in_order(scenes), 0 <= earlier < later < scenes.size
+  claim scenes[earlier].end <= scenes[later].departure
+  decreases later
+
+  if earlier < later - 1 { never_overlap(scenes, earlier, later - 1) }
+}
+
 // Why a drone's file can't be played as part of the show.
 pub data Misfit { drone: Int, message: Text }
 
@@ -53,7 +85,10 @@ pub fn load(show: Show, files: [List<u8>]) -> Performance fails Misfit {
     result.pads == formation.launch_pads(show.drones, show.limits.separation)
   }
 
-  claim if succeeds { follow_show(result.scenes, show, result.pads) }
+  claim if succeeds {
+    follow_show(result.scenes, show, result.pads) and are_in_order(result.scenes)
+  }
+
   claim if succeeds {
     every flight in result.flights { duration(flight.segments) <= result.last_tick() }
   }
