@@ -7,7 +7,9 @@ import ./flight { Flight }
 import ./formation { launch_pads }
 import ./formula { place_at, place_of }
 import ./proximity { Watch }
-import ./rules { are_parked, can_step, full_pads_hold_all, is_safe, is_safe_on, shows, stays_safe }
+import ./rules {
+  are_parked, full_pads_hold_all, is_safe, is_safe_on, keeps_speed, shows, stays_safe,
+}
 import ./schedule { Performance, Scene, are_in_order, are_unpacked, follow_show, scene_at }
 import ./show { Limits, Show, Spot }
 import ./space { Point, Vector, dark, ticks_per_second }
@@ -36,6 +38,16 @@ spec fn looks_right(performance: Performance, scene: Scene) -> Bool {
     and if scene.spans(0) { shows(performance.flights, performance.pads, 0) }
 }
 
+proof fn breaks_a_rule(finding: Finding, performance: Performance, limits: Limits) {
+  require finding.is_real(performance, limits)
+  claim finding.scene < performance.scenes.size
+    and not keeps_rules(performance, performance.scenes[finding.scene], limits)
+
+  prove if finding.fault.is_in_motion(performance.flights, limits, finding.tick) {
+    not is_safe_on(performance.flights, limits, finding.tick)
+  }
+}
+
 spec fn starts_and_ends_parked(performance: Performance) -> Bool {
   not performance.scenes.is_empty()
     and are_parked(performance.flights, performance.pads, 0)
@@ -53,11 +65,15 @@ pub fn audit(show: Show, files: [List<u8>]) -> Verdict {
     follow_show(result.performance.scenes, show, result.performance.pads)
   }
 
-  // Even in a rejected show, a scene with no finding keeps every rule.
+  // A scene has a finding if and only if it breaks a rule, whatever the other scenes do.
   claim if succeeds {
     every index, scene in result.performance.scenes {
-      blame(result.findings, index) or keeps_rules(result.performance, scene, show.limits)
+      blame(result.findings, index) != keeps_rules(result.performance, scene, show.limits)
     }
+  }
+
+  claim if succeeds {
+    every finding in result.findings { finding.is_real(result.performance, show.limits) }
   }
 
   claim if succeeds and result.is_accepted() { is_safe(result.performance.flights, show.limits) }
@@ -73,8 +89,7 @@ pub fn audit(show: Show, files: [List<u8>]) -> Verdict {
   }
 
   performance = schedule.load(show, files)
-  findings =
-    check_motion(performance.flights, performance.scenes, show.limits) + check_pictures(performance)
+  findings = check_motion(performance, show.limits) + check_pictures(performance)
   prove if findings.is_empty() { is_safe(performance.flights, show.limits) } by {
     prove every tick in 0..=performance.last_tick() {
       is_safe_on(performance.flights, show.limits, tick)
@@ -94,15 +109,24 @@ pub fn audit(show: Show, files: [List<u8>]) -> Verdict {
     full_pads_hold_all(performance.flights, performance.pads, performance.last_tick())
   }
 
+  prove every finding in findings {
+    finding.scene < performance.scenes.size
+      and not keeps_rules(performance, performance.scenes[finding.scene], show.limits)
+  } by {
+    breaks_a_rule(finding, performance, show.limits)
+  }
+
   Verdict { performance, findings }
 }
 
-fn check_motion(flights: [Flight], scenes: [Scene], limits: Limits) -> List<Finding> {
-  proved require are_in_order(scenes)
-  claim every index, scene in scenes {
-    blame(result, index) or is_flown_safely(flights, scene, limits, scene.end)
+fn check_motion(performance: Performance, limits: Limits) -> List<Finding> {
+  proved require are_in_order(performance.scenes)
+  claim every finding in result { finding.is_real(performance, limits) }
+  claim every index, scene in performance.scenes {
+    blame(result, index) or is_flown_safely(performance.flights, scene, limits, scene.end)
   }
 
+  Performance { flights, scenes, .. } = performance
   var findings = List<Finding>(), fleet = Fleet(flights), watch = Watch(limits.separation)
   var before = copy fleet.positions
   for tick in 0..scenes[scenes.size - 1].end + 1 {
@@ -111,6 +135,7 @@ fn check_motion(flights: [Flight], scenes: [Scene], limits: Limits) -> List<Find
       place_of(before[drone]) == place_at(flight, tick - 1)
     }
 
+    invariant every finding in findings { finding.is_real(performance, limits) }
     invariant every index, each in scenes {
       blame(findings, index) or is_flown_safely(flights, each, limits, tick - 1)
     }
@@ -121,7 +146,7 @@ fn check_motion(flights: [Flight], scenes: [Scene], limits: Limits) -> List<Find
       note(edit findings, Finding { scene, tick, fault: :near_miss(miss) })
     }
 
-    check_steps(edit findings, before, fleet.positions, limits, scene, tick)
+    check_steps(edit findings, before, fleet, limits, scene)
     before.copy_from(fleet.positions)
   }
 
@@ -131,19 +156,28 @@ fn check_motion(flights: [Flight], scenes: [Scene], limits: Limits) -> List<Find
 fn check_steps(
   edit findings: List<Finding>,
   before: [Point],
-  after: [Point],
+  fleet: Fleet,
   limits: Limits,
   scene: Size,
-  tick: Size,
 ) {
+  proved require before.size == fleet.flights.size and every drone, flight in fleet.flights {
+    place_of(before[drone]) == place_at(flight, fleet.tick - 1)
+  }
+
   claim every other: Int {
     if blame(old findings, other) { blame(findings, other) }
   }
 
-  claim blame(findings, scene)
-    or every drone, at in after { can_step(place_of(before[drone]), place_of(at), limits) }
+  claim blame(findings, scene) or keeps_speed(fleet.flights, limits, fleet.tick)
+  claim every found in findings {
+    (old findings).has(found)
+      or (found.scene == scene
+        and found.tick == fleet.tick
+        and found.fault.is_in_motion(fleet.flights, limits, fleet.tick))
+  }
 
-  for drone, at in after {
+  tick = fleet.tick
+  for drone, at in fleet.positions {
     step = at.minus(before[drone])
     if not is_allowed(step, limits) {
       note(edit findings, Finding { scene, tick, fault: :speeding(drone, step) })
@@ -162,6 +196,10 @@ fn is_allowed(step: Vector, limits: Limits) -> Bool {
 
 fn check_pictures(performance: Performance) -> List<Finding> {
   proved require are_in_order(performance.scenes)
+  claim every limits: Limits {
+    every finding in result { finding.is_real(performance, limits) }
+  }
+
   claim every index, scene in performance.scenes {
     blame(result, index) or looks_right(performance, scene)
   }
@@ -195,7 +233,11 @@ fn Roles.new(fleet: Fleet, spots: [Spot]) -> Roles {
 }
 
 fn picture_fault(fleet: Fleet, spots: [Spot], edit roles: Roles) -> Fault? {
-  claim if result is none { shows(fleet.flights, spots, fleet.tick) }
+  claim if result is some(fault) {
+    fault.is_in_picture(fleet.flights, spots, fleet.tick)
+  } else {
+    shows(fleet.flights, spots, fleet.tick)
+  }
 
   for index, spot in spots {
     if fills(fleet, roles.drones[index], spot) { continue }

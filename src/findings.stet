@@ -1,6 +1,10 @@
 // What an audit can find wrong. Drones are given by their indexes, which start at 0.
+import ./flight { Flight }
+import ./formula { place_at }
 import ./proximity { NearMiss }
-import ./show { Spot }
+import ./rules { are_apart, gap_squared, is_dark, is_filled, is_on_any, is_slow_enough }
+import ./schedule { Performance }
+import ./show { Limits, Spot }
 import ./space { Vector }
 
 pub type Fault =
@@ -23,6 +27,53 @@ fn Fault.rank(self) -> (Int, Int) {
 
 pub data Finding { scene: Size, tick: Size, fault: Fault }
 
+// The finding's tick is in its scene, and on that tick the flights do just what it says.
+pub spec fn Finding.is_real(self, performance: Performance, limits: Limits) -> Bool {
+  opaque
+  Performance { flights, pads, scenes } = performance
+  scene = scenes.get(@scene) else return false
+  scene.spans(@tick)
+    and (@fault.is_in_motion(flights, limits, @tick)
+      or (@tick >= scene.arrival and @fault.is_in_picture(flights, scene.spots, @tick))
+      or (@tick == 0 and @fault.is_in_picture(flights, pads, @tick)))
+}
+
+// These drones break a limit on this tick, by exactly this much.
+pub spec fn Fault.is_in_motion(self, flights: [Flight], limits: Limits, tick: Int) -> Bool {
+  opaque
+  match self {
+    :near_miss(miss) => {
+      if not miss.first < miss.second < flights.size { return false }
+      (a, b) = (place_at(flights[miss.first], tick), place_at(flights[miss.second], tick))
+      not are_apart(a, b, limits.separation) and miss.distance_squared == gap_squared(a, b)
+    }
+    :speeding(drone, step) => {
+      flight = flights.get(drone) else return false
+      (from, to) = (place_at(flight, tick - 1), place_at(flight, tick))
+      not is_slow_enough(from, to, limits)
+        and step.x == to.x - from.x
+        and step.y == to.y - from.y
+        and step.z == to.z - from.z
+    }
+    :underground(drone, depth) =>
+      drone < flights.size and depth > 0 and place_at(flights[drone], tick).z == -depth
+    :unfilled(_) | :stray_light(_) => false
+  }
+}
+
+// This point or this drone spoils the picture on this tick.
+pub spec fn Fault.is_in_picture(self, flights: [Flight], spots: [Spot], tick: Int) -> Bool {
+  opaque
+  match self {
+    :unfilled(spot) => spots.has(spot) and not is_filled(flights, spot, tick)
+    :stray_light(drone) => {
+      flight = flights.get(drone) else return false
+      not is_dark(flight, tick) and not is_on_any(flight, spots, tick)
+    }
+    :near_miss(_) | :speeding(_, _) | :underground(_, _) => false
+  }
+}
+
 pub spec fn blame(findings: [Finding], scene: Int) -> Bool {
   opaque
   any finding in findings { finding.scene == scene }
@@ -33,6 +84,8 @@ pub fn note(edit findings: List<Finding>, finding: Finding) {
   claim every scene: Int {
     blame(findings, scene) == (scene == finding.scene or blame(old findings, scene))
   }
+
+  claim every kept in findings { kept == finding or (old findings).has(kept) }
 
   (kind, severity) = finding.fault.rank()
   same =

@@ -4,7 +4,7 @@
 // within three separations along every axis. While each drone stays within one separation of its
 // anchor, no other pair can be too close. Once one strays, there's a new survey.
 import ./formula { place_of }
-import ./rules { are_apart }
+import ./rules { are_apart, gap_squared }
 import ./show { Separation }
 import ./space { Point }
 
@@ -14,6 +14,8 @@ pub data NearMiss { first: Size, second: Size, distance_squared: Int }
 spec fn is_real(miss: NearMiss, positions: [Point], separation: Int) -> Bool {
   miss.first < miss.second < positions.size
     and not are_apart(place_of(positions[miss.first]), place_of(positions[miss.second]), separation)
+    and miss.distance_squared
+      == gap_squared(place_of(positions[miss.first]), place_of(positions[miss.second]))
 }
 
 // Whether this drone keeps the separation from all those before it.

@@ -13,13 +13,16 @@ pub spec fn are_apart(a: Place, b: Place, separation: Int) -> Bool {
   gap_squared(a, b) >= separation * separation
 }
 
-// Whether a drone may go from one place to the other in a tick.
-pub spec fn can_step(from: Place, to: Place, limits: Limits) -> Bool {
-  opaque
+pub spec fn is_slow_enough(from: Place, to: Place, limits: Limits) -> Bool {
   gap_squared(from, to) * ticks_per_second * ticks_per_second <= limits.speed * limits.speed
     and (to.z - from.z) * ticks_per_second <= limits.climb
     and (from.z - to.z) * ticks_per_second <= limits.descent
-    and to.z >= 0
+}
+
+// Whether a drone may go from one place to the other in a tick.
+pub spec fn can_step(from: Place, to: Place, limits: Limits) -> Bool {
+  opaque
+  is_slow_enough(from, to, limits) and to.z >= 0
 }
 
 spec fn keeps_separation(flights: [Flight], separation: Int, tick: Int) -> Bool {
@@ -30,7 +33,7 @@ spec fn keeps_separation(flights: [Flight], separation: Int, tick: Int) -> Bool 
   }
 }
 
-spec fn keeps_speed(flights: [Flight], limits: Limits, tick: Int) -> Bool {
+pub spec fn keeps_speed(flights: [Flight], limits: Limits, tick: Int) -> Bool {
   every flight in flights {
     can_step(place_at(flight, tick - 1), place_at(flight, tick), limits)
   }
@@ -73,21 +76,20 @@ pub spec fn is_at(flight: Flight, spot: Spot, tick: Int) -> Bool {
 // Every point has a drone in its color, and every drone that isn't on a point is dark.
 pub spec fn shows(flights: [Flight], spots: [Spot], tick: Int) -> Bool {
   opaque
-  are_filled(flights, spots, tick) and spares_are_dark(flights, spots, tick)
+  (every spot in spots { is_filled(flights, spot, tick) })
+    and every flight in flights { is_dark(flight, tick) or is_on_any(flight, spots, tick) }
 }
 
-spec fn are_filled(flights: [Flight], spots: [Spot], tick: Int) -> Bool {
-  every spot in spots {
-    any flight in flights {
-      is_at(flight, spot, tick) and shade_at(flight, tick) == shade_of(spot.color)
-    }
+pub spec fn is_filled(flights: [Flight], spot: Spot, tick: Int) -> Bool {
+  any flight in flights {
+    is_at(flight, spot, tick) and shade_at(flight, tick) == shade_of(spot.color)
   }
 }
 
-spec fn spares_are_dark(flights: [Flight], spots: [Spot], tick: Int) -> Bool {
-  every flight in flights {
-    shade_at(flight, tick) == shade_of(dark) or any spot in spots { is_at(flight, spot, tick) }
-  }
+pub spec fn is_dark(flight: Flight, tick: Int) -> Bool { shade_at(flight, tick) == shade_of(dark) }
+
+pub spec fn is_on_any(flight: Flight, spots: [Spot], tick: Int) -> Bool {
+  any spot in spots { is_at(flight, spot, tick) }
 }
 
 // No point can have two drones.
@@ -105,9 +107,7 @@ pub proof fn no_place_is_shared(
 // Every drone is dark, and on one of the pads.
 pub spec fn are_parked(flights: [Flight], pads: [Spot], tick: Int) -> Bool {
   opaque
-  every flight in flights {
-    shade_at(flight, tick) == shade_of(dark) and any pad in pads { is_at(flight, pad, tick) }
-  }
+  every flight in flights { is_dark(flight, tick) and is_on_any(flight, pads, tick) }
 }
 
 // There are as many pads as drones, so once each pad has a dark drone, there's none left over.
