@@ -90,6 +90,18 @@ spec fn was_carried_out(command: Command) -> Bool {
   }
 }
 
+// The text is the report of an audit of these bytes, against the show in this file.
+spec fn is_report(text: [u8], files: [List<u8>], path: Path) -> Bool {
+  any report.write(show, reported, verdict, _) returned written {
+    written.bytes == text
+      and reported == files
+      and was_read(show, path)
+      and any audit(audited_show, audited) returned found {
+        audited_show == show and audited == files and found == verdict
+      }
+  }
+}
+
 fn read_show(path: Path) -> Show {
   show_file.parse(io.read_text(path)) catch Mistake(mistake) {
     fail BadInput { message: "{path}:{mistake.line}: {mistake.message}" }
@@ -97,6 +109,15 @@ fn read_show(path: Path) -> Show {
 }
 
 fn plan_show(path: Path, folder: Path, options: ViewOptions) -> u8 {
+  claim audit.audit.calls.size <= 1
+  claim if succeeds {
+    any output.finish(target, text) returned _ {
+      target == folder
+        and io.printed() == text.bytes
+        and any audit(_, files) returned _ { is_report(text.bytes, files, path) }
+    }
+  }
+
   show = read_show(path)
   io.make_folders(folder)
   _lock = io.lock("{folder}/")
@@ -135,6 +156,12 @@ fn save_views(folder: Path, show: Show, verdict: Verdict, options: ViewOptions) 
 }
 
 fn check_show(path: Path, folder: Path) -> u8 {
+  claim if succeeds {
+    any output.read_flights(source, _) returned files {
+      source == folder and io.printed() is some(text) and is_report(text, files, path)
+    }
+  }
+
   show = read_show(path)
   _lock = io.lock("{folder}/", shared: true)
   count = output.count_flights(folder)

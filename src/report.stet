@@ -1,6 +1,6 @@
 // Words an audit's verdict for the designer.
 import ./audit { Verdict }
-import ./findings { Fault }
+import ./findings { Fault, blame }
 import ./flight { max_transition_ticks }
 import ./schedule { Scene }
 import ./show { Limits, Show }
@@ -9,34 +9,58 @@ import ./transition { Summary }
 
 // `summaries` is empty if the flights weren't planned in this run.
 pub fn write(show: Show, files: [List<u8>], verdict: Verdict, summaries: [Summary]) -> Text {
-  scenes = verdict.performance.scenes
-  var report = "", unsolved = 0
-  for index, scene in scenes {
-    findings = verdict.findings.filter(finding => finding.scene == index)
-    origin = if index == 0 { "launch" } else { scenes[index - 1].name }
-    outcome = if findings.is_empty() { "ok" } else { "UNSOLVED" }
-    report.add("{index + 1}. {origin} -> {scene.name}: {outcome}, {timing(scene)}")
-    if summaries.get(index) is some(summary) { report.add(changes(summary)) }
-    report.add("\n")
+  // Every transition has its entry, once and in order.
+  claim result.bytes
+    == range_list(0, verdict.performance.scenes.size)
+        .flat_map(index => entry(verdict, index, show.limits, summaries).bytes)
+      + conclusion(show, files, verdict).bytes
 
-    if findings.is_empty() { continue }
-    unsolved += 1
-    for finding in findings {
-      report.add("   at tick {finding.tick} ({seconds(finding.tick)}), ")
-      report.add("{describe(finding.fault, show.limits)}\n")
-    }
-
-    if summaries.get(index) is some(summary) { report.add("   {advice(summary)}\n") }
+  var report = ""
+  for index in 0..verdict.performance.scenes.size {
+    report.add(entry(verdict, index, show.limits, summaries))
   }
 
+  report + conclusion(show, files, verdict)
+}
+
+fn title(scenes: [Scene], index: Size) -> Text {
+  origin = if index == 0 { "launch" } else { scenes[index - 1].name }
+  "{index + 1}. {origin} -> {scenes[index].name}"
+}
+
+fn entry(verdict: Verdict, index: Size, limits: Limits, summaries: [Summary]) -> Text {
+  claim result.bytes.starts_with(
+    title(verdict.performance.scenes, index).bytes
+      + if blame(verdict.findings, index) { ": UNSOLVED".bytes } else { ": ok".bytes }
+  )
+
+  scenes = verdict.performance.scenes
+  findings = verdict.findings.filter(finding => finding.scene == index)
+  var text = title(scenes, index) + if findings.is_empty() { ": ok" } else { ": UNSOLVED" }
+  text.add(", {timing(scenes[index])}")
+  if summaries.get(index) is some(summary) { text.add(changes(summary)) }
+  text.add("\n")
+
+  if findings.is_empty() { return text }
+  for finding in findings {
+    text.add("   at tick {finding.tick} ({seconds(finding.tick)}), ")
+    text.add("{describe(finding.fault, limits)}\n")
+  }
+
+  if summaries.get(index) is some(summary) { text.add("   {advice(summary)}\n") }
+  text
+}
+
+fn conclusion(show: Show, files: [List<u8>], verdict: Verdict) -> Text {
+  scenes = verdict.performance.scenes
   if not verdict.is_accepted() {
-    return report + "rejected: {unsolved} of {scenes.size} transitions unsolved\n"
+    unsolved = Set.of(verdict.findings.map(finding => finding.scene)).size
+    return "rejected: {unsolved} of {scenes.size} transitions unsolved\n"
   }
 
   largest = files.map(file => file.size).max() else panic("a show has a drone")
   last_tick = scenes[scenes.size - 1].end
-  report
-    + "accepted: {show.drones.with_noun("drone", "drones")}, {seconds(last_tick)}, "
+  "accepted: {show.drones.with_noun("drone", "drones")}, {seconds(last_tick)}, "
     + "{last_tick + 1} ticks checked, largest flight {largest} bytes\n"
 }
 

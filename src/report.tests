@@ -1,4 +1,7 @@
+import ./findings { Finding }
+import ./helpers { usual_limits }
 import ./proximity { NearMiss }
+import ./schedule { Performance }
 import ./show { Spot }
 import ./space { dark }
 
@@ -16,4 +19,40 @@ test "each fault is worded with the drones' numbers" {
   expect describe(:unfilled(Spot { at: Point(1, 0, 2000), color: dark }), limits)
     == "there's no drone at 0.001 0.000 2.000 that shows #000000"
   expect describe(:stray_light(3), limits) == "drone 4 is lit, but isn't in the picture"
+}
+
+test "each unsolved transition has all its faults, and advice that a show can follow" {
+  scenes = [
+    Scene { name: "sun", departure: 0, arrival: 64, end: 96, spots: [] },
+    Scene { name: "moon", departure: 96, arrival: 192, end: 192, spots: [] },
+    Scene { name: "landing", departure: 192, arrival: 320, end: 320, spots: [] },
+  ]
+
+  findings = [
+    Finding { scene: 0, tick: 8, fault: :underground(1, 20) },
+    Finding { scene: 2, tick: 200, fault: :underground(0, 30) },
+    Finding { scene: 0, tick: 80, fault: :stray_light(0) },
+  ]
+
+  show = Show { drones: 2, limits: usual_limits, audience: none, pictures: [] }
+  verdict = Verdict { performance: Performance { flights: [], pads: [], scenes }, findings }
+  summaries = [600, 5, 601].map(sure_seconds => Summary {
+    delayed: 0,
+    detoured: 0,
+    swells: false,
+    sure_seconds,
+  })
+
+  expect write(show, [], verdict, summaries) == """
+    1. launch -> sun: UNSOLVED, flies 2 s from 0 s
+       at tick 8 (0.25 s), drone 2 is 0.020 m below the ground
+       at tick 80 (2.5 s), drone 1 is lit, but isn't in the picture
+       fly 600 would be enough
+    2. sun -> moon: ok, flies 3 s from 3 s
+    3. moon -> landing: UNSOLVED, flies 4 s from 6 s
+       at tick 200 (6.25 s), drone 1 is 0.030 m below the ground
+       it may need 601 s, and a transition can take at most 600 s
+    rejected: 2 of 3 transitions unsolved
+
+    """
 }
