@@ -1,4 +1,5 @@
 // These flights are written by hand, so that the audit is tested apart from the planner.
+import random
 import ./flight { Curve, Fade, Segment }
 import ./flight_file
 import ./proximity { NearMiss }
@@ -117,4 +118,86 @@ test "a point isn't called unfilled, or its drone a stray, when a second drone i
 test "a point isn't called unfilled when another drone has taken it over" {
   first = flight_with(0, [(96, to_second_pad)], lit(64, 95))
   expect picture_faults(first, flight_with(1, [(96, to_first_pad)], lit(96, 96))) == []
+}
+
+// Reads a flight that `flight_with` made, which has a segment and a fade for each tick.
+fn seen_on(flight: Flight, tick: Int) -> Spot {
+  if tick <= 0 { return Spot { at: flight.start, color: dark } }
+  :curve(curve) = flight.segments[tick - 1] else panic("it never hovers")
+  Spot { at: curve.end, color: flight.fades[tick - 1].color }
+}
+
+data Sighting { kind: Text, harm: Int, tick: Int, fault: Fault }
+
+// Returns the faults on one tick, straight from the rules.
+fn plain_faults(flights: [Flight], tick: Int) -> List<Sighting> {
+  var found = List<(Text, Int, Fault)>()
+  now = flights.map(flight => seen_on(flight, tick))
+  distance_squared = now[0].at.minus(now[1].at).length_squared()
+  if distance_squared < 1000 * 1000 {
+    found.push(
+      ("near", -distance_squared, :near_miss(NearMiss { first: 0, second: 1, distance_squared }))
+    )
+  }
+
+  for drone, spot in now {
+    was = seen_on(flights[drone], tick - 1).at
+    step = spot.at.minus(was)
+    if step.length_squared() > 250 * 250 or not -100 <= step.z <= 125 {
+      found.push(("fast", step.length_squared(), :speeding(drone, step)))
+    }
+
+    if spot.at.z < 0 {
+      found.push(("low", -spot.at.z, :underground(drone, -spot.at.z)))
+    }
+  }
+
+  if plain_picture_fault(now, tick) is some(fault) {
+    found.push((if fault is :unfilled(_) { "gap" } else { "stray" }, 0, fault))
+  }
+
+  found.map(((kind, harm, fault)) => Sighting { kind, harm, tick, fault })
+}
+
+fn plain_picture_fault(now: [Spot], tick: Int) -> Fault? {
+  due: List<Spot> = match tick {
+    0 | 160 => pads.map(at => Spot { at, color: dark })
+    64..=96 => [star]
+    else => return none
+  }
+
+  if due.first_where(spot => not now.has(spot)) is some(spot) { return :unfilled(spot) }
+  :stray_light(
+    try now.find_where(seen => seen.color != dark and due.all(spot => spot.at != seen.at))
+  )
+}
+
+fn erratic_flight(edit rng: random.Rng, drone: Size) -> Flight {
+  ticks = [1, 2, 30, 63, 64, 65, 80, 96, 97, 98, 159, 160]
+  var moves = List<(Int, Vector)>(), lights = if drone == 0 { lit(64, 96) } else { [] }
+  for tick in rng.sample(ticks, rng.below(6)) {
+    toward_other = [0, 0, 250, 1000, 1001, 2000][rng.below(6)]
+    rise = [0, 0, 0, -2, -1, 100, 126][rng.below(7)]
+    moves.push((tick, Vector(toward_other * (1 - 2 * drone), 0, rise)))
+  }
+
+  for tick in rng.sample(ticks, rng.below(4)) { lights.push((tick, [dark, red][rng.below(2)])) }
+  flight_with(drone, moves, lights)
+}
+
+test "each scene gets the earliest of its worst faults of each kind, and no others" (seed: u32) {
+  var rng = random.new(seed)
+  flights = [erratic_flight(edit rng, 0), erratic_flight(edit rng, 1)]
+
+  var worst = Map<(Int, Text), Sighting>()
+  for tick in 0..=160 {
+    for sighting in plain_faults(flights, tick) {
+      edit kept = worst.get_or_insert((if tick <= 96 { 0 } else { 1 }, sighting.kind), sighting)
+      if sighting.harm > kept.harm { kept = sighting }
+    }
+  }
+
+  found = faults(flights[0], flights[1])
+  expect found.size == worst.size
+  for (scene, _), sighting in worst { expect found.has((scene, sighting.tick, sighting.fault)) }
 }
