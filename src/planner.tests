@@ -4,9 +4,10 @@ import ./flight_file
 import ./helpers { is_allowed_step, is_spaced }
 import ./light { Light }
 import ./player { Player }
+import ./report
 import ./show { Limits, Picture }
 import ./show_file
-import ./space { Point }
+import ./space { Point, meters }
 
 const three_pictures = """
   drones 9
@@ -92,4 +93,65 @@ test "a show that leaves the timing to the planner is accepted" (seed: u32) {
   }
 
   expect audit(show, plan(show).flights.map(flight_file.pack)).findings == []
+}
+
+// Returns the lines that draw a picture whose points are about as close as a show allows.
+fn tight_drawing(edit rng: random.Rng, count: Int, separation: Int) -> Text {
+  (x, y, z) =
+    (rng.between(-3, 3) * separation, rng.below(2) * separation, rng.between(3, 6) * separation)
+  start = "{meters(x)} {meters(y)} {meters(z)}"
+  length = (count - 1) * separation
+  match rng.below(3) {
+    0 => "line {start} {meters(x + length * 3 / 5)} {meters(y)} {meters(z + length * 4 / 5)} {count} #ff0000"
+    1 =>
+      "ring {start} {meters((count + 2) * separation / 6)} {count} #00ff00 {rng.between(-90, 90)}"
+    else => {
+      rows = "o".repeat(count).bytes.chunks(3).map(cells => "row {cells.utf8_lossy()}")
+      "ink o #0000ff\ngrid {start} {meters(separation)}\n{rows.join("\n")}"
+    }
+  }
+}
+
+// Returns the report on a show that has these times to reach its pictures.
+fn report_on(settings: Str, drawings: [Text], seconds: [Int]) -> Text {
+  var text = "{settings}\n"
+  for index, drawing in drawings {
+    text.add("picture any\nhold 0\nfly {seconds[index]}\n{drawing}\n")
+  }
+
+  show = show_file.parse(text)
+  planned = plan(show)
+  files = planned.flights.map(flight_file.pack)
+  report.write(show, files, audit(show, files), planned.summaries)
+}
+
+test "a drawn show is accepted once it has the times that its report advised" (seed: u32) {
+  set_time_limit(120s)
+  var rng = random.new(seed)
+  drones = rng.between(2, 9)
+  separation = [100, 1500, 10_000][rng.below(3)]
+  var settings = "drones {drones}\nseparation {meters(separation)}"
+  for limit in ["speed", "climb", "descent"] {
+    settings.add("\n{limit} {meters(rng.between(2 * separation, 7 * separation))}")
+  }
+
+  drawings = List.filled_by(
+    rng.between(1, 3),
+    _ => tight_drawing(edit rng, rng.between(2, drones), separation),
+  )
+  var seconds = drawings.map(_ => rng.between(2, 3))
+  hurried = report_on(settings, drawings, seconds)
+
+  var index = 0, advised = 0
+  for line in hurried.lines() {
+    if line.cut('.').0.to_int() is some(number) { index = number - 1 }
+    ["fly", time, "would", "be", "enough"] = line.words().list() else continue
+    enough = time.to_int() else panic("a time is in whole seconds")
+    expect enough > seconds[index]
+    seconds[index] = enough
+    advised += 1
+  }
+
+  expect advised == hurried.count("UNSOLVED")
+  expect report_on(settings, drawings, seconds).contains("\naccepted: ")
 }

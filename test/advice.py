@@ -1,0 +1,48 @@
+#!/usr/bin/env python3
+"""Hurries two 300-drone shows, and then gives them the times that their reports advise."""
+import os
+import re
+import subprocess
+from pathlib import Path
+
+
+def block(name, x, top, width, depth, height):
+    """A solid block with no room between its points, which has to swell before it can move."""
+    layer = f"row {'o' * width}\n" * height
+    layers = "".join(f"grid {x} {y * 1.5 - 4} {top} 1.5\n{layer}" for y in range(depth))
+    return f"picture {name}\nink o #ffffff\n{layers}"
+
+
+def plan(show, seconds):
+    times = iter(seconds)
+    untimed = re.sub(r"(?m)^ *fly .*$", "", show)
+    timed = re.sub(r"(?m)^picture .*$", lambda line: f"{line[0]}\nfly {next(times)}", untimed)
+    Path("timed.show").write_text(timed)
+    command = [os.environ["PROGRAM"], "plan", "timed.show", "out", "--width", "16"]
+    return subprocess.run(command, stdout=subprocess.PIPE, text=True)
+
+
+def follow_advice(show, hurried_seconds):
+    """Returns the report on the hurried show, none of whose pictures may have been reached."""
+    hurried = plan(show, hurried_seconds)
+    advised = re.findall(r"fly (\d+) would be enough", hurried.stdout)
+    assert hurried.returncode == 1 and len(advised) == len(hurried_seconds), hurried.stdout
+
+    patient = plan(show, advised)
+    assert patient.returncode == 0, patient.stdout
+    command = [os.environ["PROGRAM"], "check", "timed.show", "out"]
+    assert "accepted: 300 drones" in subprocess.check_output(command, text=True)
+    return hurried.stdout
+
+
+def main():
+    follow_advice((Path(__file__).parent / "../examples/festival.show").read_text(), [2] * 6)
+
+    # These drones are fast enough, and lack only the time to make room for each other.
+    blocks = "drones 300\nseparation 1.5\nspeed 24\n"
+    blocks += block("cube", -4.5, 9, 7, 6, 7) + block("slab", -7, 9, 10, 6, 5)
+    report = follow_advice(blocks, [2, 2])
+    assert "m apart" in report and "m/s" not in report, report
+
+
+main()
