@@ -1,0 +1,40 @@
+#!/usr/bin/env python3
+"""Checks that the flights of long, crowded shows still fit in a few kilobytes."""
+import itertools
+import os
+import subprocess
+from pathlib import Path
+
+# Sheets and blocks with little or no room: a width, a depth, a height and a spacing in meters.
+SHAPES = [(15, 1, 20, 1.6), (30, 1, 9, 1.6), (7, 6, 7, 1.5), (20, 1, 15, 1.55), (10, 3, 10, 1.7)]
+
+
+def show_text(drones, pictures, timing):
+    lines = [f"drones {drones}", "separation 1.5", "speed 8", "climb 5", "descent 4"]
+    for index in range(pictures):
+        width, depth, height, spacing = SHAPES[index % len(SHAPES)]
+        left, bottom = index % 3 * 4 - width * spacing / 2, 9 + index % 4 * 3
+        lines += [f"picture p{index}", *timing]
+        cells = itertools.product(range(height), range(depth), range(width))
+        for z, y, x in itertools.islice(cells, drones):
+            at = f"{left + x * spacing:.3f} {y * spacing:.3f} {bottom + z * spacing:.3f}"
+            lines.append(f"point {at} #ff{index:02x}{x:02x}")
+    return "\n".join(lines)
+
+
+def check_sizes(name, show, minutes, largest, average):
+    Path(f"{name}.show").write_text(show)
+    command = [os.environ["PROGRAM"], "plan", f"{name}.show", name, "--width", "16"]
+    report = subprocess.check_output(command, text=True)
+    assert "delayed" in report and "detoured" in report, report
+    assert int(report.split(" ticks checked")[0].split()[-1]) >= minutes * 60 * 32, report
+
+    sizes = [file.stat().st_size for file in Path(name, "flights").iterdir()]
+    assert f"largest flight {max(sizes)} bytes" in report, report
+    assert max(sizes) <= largest, f"{name}: the largest flight has {max(sizes)} bytes"
+    assert sum(sizes) <= average * len(sizes), f"{name}: they average {sum(sizes) // len(sizes)}"
+
+
+# 4 KB is the rule. Each average is about 5% above today's, so that smaller growth is noticed too.
+check_sizes("busy", show_text(300, 30, ["hold 21"]), minutes=15, largest=4096, average=3050)
+check_sizes("slow", show_text(48, 3, ["fly 600"]), minutes=30, largest=4096, average=2700)
