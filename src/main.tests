@@ -150,6 +150,21 @@ test "two commands at once act as if one ran after the other" with scenarios {
   })
 }
 
+test "a folder that has a report has that report's flights, whatever interrupts a plan"
+    with scenarios {
+  set_time_limit(120s)
+  with_tool(() => {
+    write_file("slower.show", duet.replace("fly 3", "fly 4"))
+    earlier = run_command("plan duet.show out --width 16")
+    later = simulate(() => run_command("plan slower.show out --width 16"))
+    if later.exit_code == 0 { expect read_file("out/report.txt") == later.stdout }
+
+    report = read_file("out/report.txt") else return
+    show = if report == earlier.stdout { "duet.show" } else { "slower.show" }
+    expect run_command("check {show} out") == CommandResult { stdout: report }
+  })
+}
+
 test "plan draws each picture and transition, and removes the views of an earlier plan"
     with scenarios {
   with_tool(() => {
