@@ -62,6 +62,16 @@ test "full swelling keeps the limits with no search at all" (seed: u32, is_small
   expect can_be_flown(outline.routes(outline.beats()), limits)
 }
 
+test "the advised time has room for full swelling, so it needs no luck in the search" (seed: u32) {
+  var rng = random.new(seed)
+  starts = tight_formation(edit rng, usual_limits.separation)
+  ends = tight_formation(edit rng, usual_limits.separation)
+  hurried = plan(starts, ends, usual_limits, 2 * 32)
+  matched = hurried.destinations.map(index => ends[index])
+  outline = Outline(starts, matched, usual_limits, sure_swelling)
+  expect outline.beats() * ticks_per_beat <= hurried.summary.sure_seconds * 32
+}
+
 test "a lone drone that stays put" {
   here = [Point(0, 0, 0)]
   expect plan(here, here, usual_limits, none).routes[0].segments() == [:hover(64)]
