@@ -42,10 +42,6 @@ proof fn breaks_a_rule(finding: Finding, performance: Performance, limits: Limit
   require finding.is_real(performance, limits)
   claim finding.scene < performance.scenes.size
     and not keeps_rules(performance, performance.scenes[finding.scene], limits)
-
-  prove if finding.fault.is_in_motion(performance.flights, limits, finding.tick) {
-    not is_safe_on(performance.flights, limits, finding.tick)
-  }
 }
 
 spec fn starts_and_ends_parked(performance: Performance) -> Bool {
@@ -105,6 +101,7 @@ pub fn audit(show: Show, files: [List<u8>]) -> Verdict {
   }
 
   prove if findings.is_empty() { starts_and_ends_parked(performance) } by {
+    // The pads are full at the launch, and again at the landing.
     full_pads_hold_all(performance.flights, performance.pads, 0)
     full_pads_hold_all(performance.flights, performance.pads, performance.last_tick())
   }
@@ -135,7 +132,6 @@ fn check_motion(performance: Performance, limits: Limits) -> List<Finding> {
       place_of(before[drone]) == place_at(flight, tick - 1)
     }
 
-    invariant every finding in findings { finding.is_real(performance, limits) }
     invariant every index, each in scenes {
       blame(findings, index) or is_flown_safely(flights, each, limits, tick - 1)
     }

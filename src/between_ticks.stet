@@ -68,7 +68,6 @@ proof fn pair_has_room(
 
   now = Wait { ticks: instant.tick }
   next = Wait { ticks: instant.tick + 1 }
-  prove is_safe_on(flights, limits, now.ticks) and is_safe_on(flights, limits, next.ticks)
   stay_apart(
     place_at(flights[first], now.ticks),
     place_at(flights[first], next.ticks),

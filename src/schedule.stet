@@ -26,6 +26,7 @@ pub fn scene_at(scenes: [Scene], tick: Size) -> Size {
   proved require are_in_order(scenes) and tick <= scenes[scenes.size - 1].end
   claim result < scenes.size
   claim every index, scene in scenes { scene.spans(tick) == (index == result) } by {
+    // Neither an earlier scene nor a later one reaches this tick.
     if index < result { never_overlap(scenes, index, result) }
     if index > result { never_overlap(scenes, result, index) }
   }
