@@ -64,11 +64,12 @@ test "full swelling keeps the limits with no search at all" (seed: u32, is_small
 
 test "the advised time has room for full swelling, so it needs no luck in the search" (seed: u32) {
   var rng = random.new(seed)
-  starts = tight_formation(edit rng, usual_limits.separation)
-  ends = tight_formation(edit rng, usual_limits.separation)
-  hurried = plan(starts, ends, usual_limits, 2 * 32)
+  limits = Limits { ..usual_limits, speed: rng.between(300, 6000) }
+  starts = tight_formation(edit rng, limits.separation)
+  ends = tight_formation(edit rng, limits.separation)
+  hurried = plan(starts, ends, limits, 2 * 32)
   matched = hurried.destinations.map(index => ends[index])
-  outline = Outline(starts, matched, usual_limits, sure_swelling)
+  outline = Outline(starts, matched, limits, sure_swelling)
   expect outline.beats() * ticks_per_beat <= hurried.summary.sure_seconds * 32
 }
 
