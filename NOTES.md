@@ -12,9 +12,11 @@
 3. While a picture is held, each of its points has exactly one drone, in its color, and every other drone is dark.
 4. A show is accepted on the evidence of its packed flight files alone, and flight files are written only for an accepted show.
 5. A flight plays back exactly on the curves that were packed, with no drift, however long it is.
-6. Every transition that couldn't be solved is named in the report.
+6. Every transition that couldn't be solved is named in the report, and every fault that's reported is real, at its tick and for its drones.
 7. A damaged flight file is refused, and never crashes the reader.
 8. Each flight of a long, crowded show fits in a few kilobytes: 4 KB for 300 drones and 30 pictures in 15 minutes.
+9. In an accepted show, every drone starts and ends dark on a pad, and no two collide between ticks.
+10. If a report says "fly N would be enough", that transition is solved when it's given that time.
 
 ## Other rules
 - Drones start dark on a square of pads around the origin, two separations apart. The show ends with a landing, in which a drone may take any pad.
@@ -27,4 +29,4 @@
 - Lengths have at most three decimals. A comment takes a whole line, and a picture's name has at most 64 characters.
 - A rejected plan still gets its views and report, and it removes the flights of an earlier plan in that folder. Files that the program didn't name are left alone.
 - The report is written last, so a folder that has one is complete. Commands on one folder wait for each other.
-- A report gives only the worst fault of each kind in each transition. A fault during a picture's hold counts against the transition that led to it.
+- A report gives only the worst fault of each kind in each transition. A fault during a picture's hold counts against the transition that led to it. On a tick when a point is unfilled, stray lights aren't reported.

@@ -71,27 +71,60 @@ is 534 bytes. The largest fleet, 4,000 drones, takes from ten seconds to a few m
 
 ## What's proved
 
-These hold for any flight files, whoever wrote them. A flight here is what its file unpacks to, and
-a drone's place is its Bézier curve's formula, rounded to a millimeter.
+These hold for any flight files, whoever wrote them. A flight here is what its file unpacks to, a
+drone's place is its Bézier curve's formula, rounded to a millimeter, and a show is what the parser
+makes of its text. Only the last of them rules out a crash.
 
-- If a show is accepted, then on every tick all drones keep the separation and the three speed
-  limits, and none is below the ground.
-- If a show is accepted, then on every tick of each picture's hold, each point has exactly one drone,
-  in its color, and every other drone is dark.
-- Drones that pass those checks can't collide between ticks either. If they fly straight from one
-  tick's place to the next, they keep at least 86% of the separation.
+**If a show is accepted:**
+
+- On every tick all drones keep the separation and the three speed limits, and none is below the
+  ground.
+- On every tick of each picture's hold, each point has exactly one drone, in its color, and every
+  other drone is dark.
+- Every drone starts and ends dark, alone on a pad on the ground.
+- No two drones collide between ticks. If they fly straight from one tick's place to the next, they
+  keep at least 86% of the separation.
+
+**In a report, even on a rejected show:**
+
+- Every transition has one entry, in order. It says `UNSOLVED` if a rule is broken on a tick of that
+  transition or of the hold after it, and `ok` if none is.
+- Each fault that the audit finds is real: on that tick, in that transition, for those drones or that
+  point, and by that amount. Putting it into words is only tested.
+
+**The commands:**
+
+- `plan` saves flights only if those same bytes were accepted for the show that its command line
+  names. It exits with 0 only once it has saved them all in the folder that it was given.
+- `check` exits with 0 only if the bytes that it read from its folder were accepted for the show that
+  its command line names.
+- When either finishes, what it has printed is the report of such an audit.
+
+**A flight file:**
+
 - Playing by forward differencing gives exactly the formula's place on every tick, with no drift.
-- `plan` saves flights only if those same bytes were audited and accepted, and `plan` and `check`
-  exit with 0 only if their audit accepted.
-- Unpacking a flight file never crashes or hangs, whatever its bytes.
+- Unpacking never crashes or hangs, whatever the bytes.
+
+## What's checked on every run
+
+The planner isn't proved. Its packed flights are audited each time, so a slip there can't get an
+unsafe show accepted.
 
 ## What's only tested
 
-- The planner: that the auction finds the least total squared distance, and that delays and detours
-  clear the near misses. Its work is audited on every run, so a slip there can't get an unsafe show
-  accepted.
-- That a good show isn't rejected, and that the report names each unsolved transition and its faults.
-- That unpacking undoes packing, and that a damaged file is refused. A Python script also reads the
-  files of a 300-drone show and checks every tick, with none of the program's code.
-- Reading a show's text, starting and landing on the pads, the views, and reading and writing the
-  folder's files.
+- That the auction finds the least total squared distance, and that delays and detours clear the near
+  misses.
+- That "fly N would be enough" is true. Generated shows, and two of 300 drones, are planned again with
+  the times in their reports, and have to be accepted.
+- That flights stay small. They have to fit in 4 KB for a crowded 15-minute show of 300 drones and 30
+  pictures, and for one with three 10-minute transitions. Longer shows have larger flights, and none
+  is refused for its size.
+- That a report gives the worst fault of each kind, which is compared with a plain model, and how it
+  words its faults, its times and its last line.
+- That unpacking undoes packing, that a damaged file is refused, and that files which fit the show
+  aren't. A Python script also reads the files of a 300-drone show and checks every tick, with none
+  of the program's code.
+- That a folder with a report has that report's flights, even after a kill, a power cut or two
+  commands at once.
+- Reading a show's text, the layout of the pads, the views, the files' names, and clearing away an
+  earlier plan.
