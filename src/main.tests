@@ -183,6 +183,17 @@ test "plan draws each picture and transition, and removes the views of an earlie
   })
 }
 
+test "plan keeps the designer's copies of its files, and check ignores them" with scenarios {
+  with_tool(() => {
+    write_file("out/views/picture-01-pair (copy).png", "mine")
+    write_file("out/flights/drone-20270108.flight", "mine")
+    expect run_command("plan duet.show out --width 16").exit_code == 0
+    expect read_file("out/views/picture-01-pair (copy).png") == "mine"
+    expect read_file("out/flights/drone-20270108.flight") == "mine"
+    expect run_command("check duet.show out").exit_code == 0
+  })
+}
+
 test "a film has numbered frames that last as long as the show" with scenarios {
   with_tool(() => {
     expect run_command("plan duet.show out --width 16 --film").exit_code == 0
