@@ -194,6 +194,46 @@ test "plan keeps the designer's copies of its files, and check ignores them" wit
   })
 }
 
+// One part of a file's name: some ways that a plan spells it, and some that no plan does.
+data NamePart { planned: List<Text>, foreign: List<Text> }
+
+// Returns every name that the parts make, and whether some plan would write it.
+fn spellings(parts: [NamePart]) -> List<(Text, Bool)> {
+  var names: List<(Text, Bool)> = [("", true)]
+  for part in parts {
+    names = names.flat_map(((start, is_planned)) => {
+      part.planned.map(next => (start + next, is_planned))
+        + part.foreign.map(next => (start + next, false))
+    })
+  }
+
+  names
+}
+
+test "plan removes a file if and only if a plan could have written it" with scenarios {
+  set_time_limit(120s)
+  flights = spellings([
+    NamePart { planned: ["flights/drone-"], foreign: ["flights/drone", "views/drone-"] },
+    NamePart { planned: ["0003", "4000"], foreign: ["", "3", "00003", "0000", "4001", "+003"] },
+    NamePart { planned: [".flight"], foreign: [".flight.bak", "-old.flight"] },
+  ])
+
+  stills = spellings([
+    NamePart { planned: ["views/picture-", "views/trails-"], foreign: ["views/photo-"] },
+    NamePart { planned: ["07-", "100-"], foreign: ["", "7-", "007-", "00-"] },
+    NamePart { planned: ["a-B_9", "n".repeat(64)], foreign: ["", "a b", "a.b", "n".repeat(65)] },
+    NamePart { planned: [".png"], foreign: [".png.bak"] },
+  ])
+
+  with_tool(() => {
+    for (name, _) in flights + stills { write_file("out/{name}", "earlier") }
+    expect run_command("plan duet.show out --width 16").exit_code == 0
+    for (name, is_planned) in flights + stills {
+      expect (read_file("out/{name}") is none) == is_planned
+    }
+  })
+}
+
 test "a film has numbered frames that last as long as the show" with scenarios {
   with_tool(() => {
     expect run_command("plan duet.show out --width 16 --film").exit_code == 0
