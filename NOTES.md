@@ -27,6 +27,7 @@
 - The same show always gets the same flights.
 - A picture is bad input if it has no points, more points than there are drones, or two points closer than the separation.
 - Lengths have at most three decimals. A comment takes a whole line, and a picture's name has at most 64 characters.
-- A rejected plan still gets its views and report, and it removes the flights of an earlier plan in that folder. Files that the program didn't name are left alone.
+- A rejected plan still gets its views and report, and it removes the flights of an earlier plan in that folder.
+- A plan removes or replaces a file only if some plan could have given it that very name, whoever wrote it. So `views/picture-07-old.png` goes, and `views/picture-01-sun (copy).png` stays. `check` ignores files with other names.
 - The report is written last, so a folder that has one is complete. Commands on one folder wait for each other.
 - A report gives only the worst fault of each kind in each transition. A fault during a picture's hold counts against the transition that led to it. On a tick when a point is unfilled, stray lights aren't reported.

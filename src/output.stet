@@ -1,28 +1,43 @@
 // The folder that a plan is written to.
 import io
+import ./flight { max_drones }
 import ./png { Image }
+import ./show { is_picture_name }
 
 const flight_suffix = ".flight"
+const drone_digits = 4
+const scene_digits = 2
 
 pub fn report_path(folder: Path) -> Path { "{folder}/report.txt" }
 
 pub fn film_path(folder: Path) -> Path { "{folder}/views/film.png" }
 
 pub fn flight_path(folder: Path, drone: Int) -> Path {
-  "{folder}/flights/drone-{drone.zero_pad(4)}{flight_suffix}"
+  "{folder}/flights/drone-{drone.zero_pad(drone_digits)}{flight_suffix}"
 }
 
-// Returns the number of the drone whose flight file has this name.
-fn drone_of(name: Str) -> u64? {
-  (try (try name.strip_prefix("drone-")).strip_suffix(flight_suffix)).to_u64()
+// Reads a number from a file's name, if it's spelled just as a plan would spell it.
+fn read_number(text: Str, digits: Size) -> Int? {
+  number = try text.to_int()
+  if number >= 1 and number.zero_pad(digits) == text { number } else { none }
+}
+
+fn is_flight(name: Str) -> Bool {
+  stem = name.strip_suffix(flight_suffix) else return false
+  number = stem.strip_prefix("drone-") else return false
+  read_number(number, drone_digits) is some(drone) and drone <= max_drones
 }
 
 // Views are named like picture-03-heart.png, by their kind and their scene.
 pub type View = picture | trails
 
 fn is_view(name: Str) -> Bool {
-  [kind, number, _, ..] = name.split('-').list() else return false
-  View.from_name(kind) is not none and number.to_u64() is not none and name.ends_with(".png")
+  stem = name.strip_suffix(".png") else return false
+  (kind, some(rest)) = stem.cut('-') else return false
+  (number, some(picture)) = rest.cut('-') else return false
+  View.from_name(kind) is not none
+    and read_number(number, scene_digits) is not none
+    and is_picture_name(picture)
 }
 
 fn names_in(folder: Path) -> List<Text> {
@@ -35,7 +50,7 @@ pub fn clear(folder: Path) {
   io.remove(report_path(folder))
   io.remove(film_path(folder), durable: false)
   for name in names_in("{folder}/flights") {
-    if drone_of(name) is not none { io.remove("{folder}/flights/{name}", durable: false) }
+    if is_flight(name) { io.remove("{folder}/flights/{name}", durable: false) }
   }
 
   for name in names_in("{folder}/views") {
@@ -45,7 +60,7 @@ pub fn clear(folder: Path) {
 
 pub fn save_view(folder: Path, view: View, scene: Size, name: Str, image: Image) {
   io.make_folders("{folder}/views")
-  file_name = "{view.name}-{(scene + 1).zero_pad(2)}-{name}.png"
+  file_name = "{view.name}-{(scene + 1).zero_pad(scene_digits)}-{name}.png"
   io.save("{folder}/views/{file_name}", png.encode(image), durable: false)
 }
 
@@ -72,7 +87,7 @@ pub fn finish(folder: Path, report: Str) {
 }
 
 pub fn count_flights(folder: Path) -> Int {
-  names_in("{folder}/flights").count(name => drone_of(name) is not none)
+  names_in("{folder}/flights").count(name => is_flight(name))
 }
 
 pub fn read_flights(folder: Path, drones: Size) -> List<List<u8>> {

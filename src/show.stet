@@ -27,6 +27,14 @@ pub spec fn Limits.rules_out_slipping_through(self) -> Bool {
 // One colored point of a picture.
 pub data Spot { at: Point, color: Color }
 
+// A name goes into the names of files.
+pub const max_name_size = 64
+const name_characters = ascii_set_where(c => c is 'a'..='z' | 'A'..='Z' | '0'..='9' | '-' | '_')
+
+pub fn is_picture_name(name: Str) -> Bool {
+  1 <= name.size <= max_name_size and name.skip(0, name_characters) == name.size
+}
+
 pub data Picture {
   name: Text,
   fly: TransitionTicks?,  // The time to reach it. If this is none, the planner chooses.

@@ -2,18 +2,14 @@
 import ./drawing { Pen }
 import ./flight { FleetSize, max_drones, max_transition_ticks }
 import ./show {
-  Limits, Picture, Separation, Show, Speed, Spot, max_hold_seconds, max_separation, max_speed,
-  min_separation, min_speed,
+  Limits, Picture, Separation, Show, Speed, Spot, is_picture_name, max_hold_seconds, max_name_size,
+  max_separation, max_speed, min_separation, min_speed,
 }
 import ./space { Point, meters, ticks_per_second }
 import ./words { Mistake, Words }
 
 const default_hold = 5 * ticks_per_second
 const min_fly_seconds = 2
-
-// A name goes into the names of files.
-const max_name_size = 64
-const name_characters = ascii_set_where(c => c is 'a'..='z' | 'A'..='Z' | '0'..='9' | '-' | '_')
 
 pub fn parse(text: Str) -> Show fails Mistake {
   claim if succeeds { result.limits.rules_out_slipping_through() }
@@ -100,7 +96,7 @@ type Draft {
 
 fn Draft.start(edit words: Words, take settings: Show) -> Draft {
   name = words.word("the picture's name")
-  if name.size > max_name_size or name.skip(0, name_characters) < name.size {
+  if not is_picture_name(name) {
     fail words.mistake("a name has up to {max_name_size} letters, digits, - and _")
   }
 
