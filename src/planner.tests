@@ -155,3 +155,12 @@ test "a drawn show is accepted once it has the times that its report advised" (s
   expect advised == hurried.count("UNSOLVED")
   expect report_on(settings, drawings, seconds).contains("\naccepted: ")
 }
+
+test "a slight excess over one speed limit doesn't hide a gross one" {
+  settings = "separation 1\nspeed 16\nclimb 1"
+  steep_and_level = "point -1 -1 20 #ffffff\npoint 30 -1 3 #ffffff"
+  expect report_on("drones 2\n{settings}", [steep_and_level], [4])
+    .contains("drone 1 climbs at 7.520 m/s, and the limit is 1.000")
+  expect report_on("drones 1\n{settings}", ["point 200 0 3 #ffffff"], [4])
+    .contains("drone 1 flies at 74.985 m/s, and the limit is 16.000")
+}
