@@ -144,7 +144,10 @@ fn plain_faults(flights: [Flight], tick: Int) -> List<Sighting> {
     was = seen_on(flights[drone], tick - 1).at
     step = spot.at.minus(was)
     if step.length_squared() > 250 * 250 or not -100 <= step.z <= 125 {
-      found.push(("fast", step.length_squared(), :speeding(drone, step)))
+      // These are scaled so that each limit comes to 500.
+      vertical = max(4 * step.z, -5 * step.z)
+      harm = max(2 * 2 * step.length_squared(), vertical * vertical)
+      found.push(("fast", harm, :speeding(drone, step)))
     }
 
     if spot.at.z < 0 {

@@ -1,3 +1,4 @@
+import random
 import ./findings { Finding }
 import ./helpers { usual_limits }
 import ./proximity { NearMiss }
@@ -19,6 +20,19 @@ test "each fault is worded with the drones' numbers" {
   expect describe(:unfilled(Spot { at: Point(1, 0, 2000), color: dark }), limits)
     == "there's no drone at 0.001 0.000 2.000 that shows #000000"
   expect describe(:stray_light(3), limits) == "drone 4 is lit, but isn't in the picture"
+}
+
+test "a speed fault is worded by the limit that it's furthest over" (seed: u32) {
+  var rng = random.new(seed)
+  (speed, climb, descent) = (rng.between(100, 9000), rng.between(100, 9000), rng.between(100, 9000))
+  step = Vector(rng.between(300, 600), 0, rng.between(-600, 600))
+  text = describe(:speeding(0, step), Limits { separation: 1000, speed, climb, descent })
+  numbers = text.replace(".", "").words().filter_map(word => word.to_int())
+  [_, actual, limit] = numbers else panic("it has a drone, a speed and a limit")
+
+  // Slowed down by that ratio, the drone would keep all three limits.
+  expect step.length_squared() * (32 * limit).pow(2) <= (speed * actual).pow(2)
+  expect -descent * actual <= step.z * 32 * limit <= climb * actual
 }
 
 test "each unsolved transition has all its faults, and advice that a show can follow" {
