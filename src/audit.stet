@@ -85,7 +85,7 @@ pub fn audit(show: Show, files: [List<u8>]) -> Verdict {
   }
 
   performance = schedule.load(show, files)
-  findings = check_motion(performance, show.limits) + check_pictures(performance)
+  findings = check_motion(performance, show.limits) + check_pictures(performance, show.limits)
   prove if findings.is_empty() { is_safe(performance.flights, show.limits) } by {
     prove every tick in 0..=performance.last_tick() {
       is_safe_on(performance.flights, show.limits, tick)
@@ -139,7 +139,7 @@ fn check_motion(performance: Performance, limits: Limits) -> List<Finding> {
     fleet.advance_to(tick)
     scene = scene_at(scenes, tick)
     if watch.closest_miss(fleet.positions) is some(miss) {
-      note(edit findings, Finding { scene, tick, fault: :near_miss(miss) })
+      note(edit findings, Finding { scene, tick, fault: :near_miss(miss) }, limits)
     }
 
     check_steps(edit findings, before, fleet, limits, scene)
@@ -176,11 +176,11 @@ fn check_steps(
   for drone, at in fleet.positions {
     step = at.minus(before[drone])
     if not is_allowed(step, limits) {
-      note(edit findings, Finding { scene, tick, fault: :speeding(drone, step) })
+      note(edit findings, Finding { scene, tick, fault: :speeding(drone, step) }, limits)
     }
 
     if at.z < 0 {
-      note(edit findings, Finding { scene, tick, fault: :underground(drone, -at.z) })
+      note(edit findings, Finding { scene, tick, fault: :underground(drone, -at.z) }, limits)
     }
   }
 }
@@ -190,12 +190,9 @@ fn is_allowed(step: Vector, limits: Limits) -> Bool {
     and -limits.descent <= step.z * ticks_per_second <= limits.climb
 }
 
-fn check_pictures(performance: Performance) -> List<Finding> {
+fn check_pictures(performance: Performance, limits: Limits) -> List<Finding> {
   proved require are_in_order(performance.scenes)
-  claim every limits: Limits {
-    every finding in result { finding.is_real(performance, limits) }
-  }
-
+  claim every finding in result { finding.is_real(performance, limits) }
   claim every index, scene in performance.scenes {
     blame(result, index) or looks_right(performance, scene)
   }
@@ -203,7 +200,7 @@ fn check_pictures(performance: Performance) -> List<Finding> {
   var findings = List<Finding>(), fleet = Fleet(performance.flights)
   var roles = Roles(fleet, performance.pads)
   if picture_fault(fleet, performance.pads, edit roles) is some(fault) {
-    note(edit findings, Finding { scene: 0, tick: 0, fault })
+    note(edit findings, Finding { scene: 0, tick: 0, fault }, limits)
   }
 
   for index, scene in performance.scenes {
@@ -212,7 +209,7 @@ fn check_pictures(performance: Performance) -> List<Finding> {
     for tick in scene.arrival..=scene.end {
       fleet.advance_to(tick)
       if picture_fault(fleet, scene.spots, edit roles) is some(fault) {
-        note(edit findings, Finding { scene: index, tick, fault })
+        note(edit findings, Finding { scene: index, tick, fault }, limits)
       }
     }
   }

@@ -1,6 +1,7 @@
 // What an audit can find wrong. Drones are given by their indexes, which start at 0.
 import ./flight { Flight }
 import ./formula { place_at }
+import ./pace { Pace }
 import ./proximity { NearMiss }
 import ./rules { are_apart, gap_squared, is_dark, is_filled, is_on_any, is_slow_enough }
 import ./schedule { Performance }
@@ -14,14 +15,23 @@ pub type Fault =
   | unfilled(Spot)
   | stray_light(drone: Size)
 
-// Returns a number for the fault's kind, and one that's larger for a worse fault of that kind.
-fn Fault.rank(self) -> (Int, Int) {
+fn Fault.kind(self) -> Int {
   match self {
-    :near_miss(miss) => (0, -miss.distance_squared)
-    :speeding(_, step) => (1, step.length_squared())
-    :underground(_, depth) => (2, depth)
-    :unfilled(_) => (3, 0)
-    :stray_light(_) => (4, 0)
+    :near_miss(_) => 0
+    :speeding(_, _) => 1
+    :underground(_, _) => 2
+    :unfilled(_) => 3
+    :stray_light(_) => 4
+  }
+}
+
+// Returns a number that's larger for a worse fault of the same kind.
+fn Fault.severity(self, limits: Limits) -> i128 {
+  match self {
+    :near_miss(miss) => -miss.distance_squared
+    :speeding(_, step) => Pace.worst(step, limits).strain()
+    :underground(_, depth) => depth
+    :unfilled(_) | :stray_light(_) => 0
   }
 }
 
@@ -80,18 +90,17 @@ pub spec fn blame(findings: [Finding], scene: Int) -> Bool {
 }
 
 // Keeps the worst fault of each kind in each scene, or the earliest of the worst.
-pub fn note(edit findings: List<Finding>, finding: Finding) {
+pub fn note(edit findings: List<Finding>, finding: Finding, limits: Limits) {
   claim every scene: Int {
     blame(findings, scene) == (scene == finding.scene or blame(old findings, scene))
   }
 
   claim every kept in findings { kept == finding or (old findings).has(kept) }
 
-  (kind, severity) = finding.fault.rank()
-  same =
-    findings.find_last_where(kept => kept.scene == finding.scene and kept.fault.rank().0 == kind)
+  (kind, severity) = (finding.fault.kind(), finding.fault.severity(limits))
+  same = findings.find_last_where(kept => kept.scene == finding.scene and kept.fault.kind() == kind)
   if same is some(index) {
-    if severity > findings[index].fault.rank().1 { findings[index] = finding }
+    if severity > findings[index].fault.severity(limits) { findings[index] = finding }
   } else {
     findings.push(finding)
   }

@@ -89,7 +89,7 @@ test "an unsolved transition is reported, and leaves no flights, even an earlier
     report = """
       1. launch -> pair: ok, flies 4 s from 0 s
       2. pair -> dot: UNSOLVED, flies 3 s from 5 s
-         at tick 209 (6.53 s), drone 2 climbs at 12.512 m/s, and the limit is 5.000
+         at tick 209 (6.53 s), drone 2 flies at 12.684 m/s, and the limit is 5.000
          fly 8 would be enough
       3. dot -> landing: ok, flies 11 s from 9 s
       rejected: 1 of 3 transitions unsolved

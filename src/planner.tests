@@ -162,5 +162,5 @@ test "a slight excess over one speed limit doesn't hide a gross one" {
   expect report_on("drones 2\n{settings}", [steep_and_level], [4])
     .contains("drone 1 climbs at 7.520 m/s, and the limit is 1.000")
   expect report_on("drones 1\n{settings}", ["point 200 0 3 #ffffff"], [4])
-    .contains("drone 1 flies at 74.985 m/s, and the limit is 16.000")
+    .contains("drone 1 flies at 75.017 m/s, and the limit is 16.000")
 }

@@ -2,6 +2,7 @@
 import ./audit { Verdict }
 import ./findings { Fault, blame }
 import ./flight { max_transition_ticks }
+import ./pace { Pace }
 import ./schedule { Scene }
 import ./show { Limits, Show }
 import ./space { Point, Vector, meters, ticks_per_second }
@@ -101,17 +102,9 @@ fn describe(fault: Fault, limits: Limits) -> Text {
 fn place(at: Point) -> Text { "{meters(at.x)} {meters(at.y)} {meters(at.z)}" }
 
 fn excess(step: Vector, limits: Limits) -> Text {
-  velocity = step.scaled(ticks_per_second, 1)
+  Pace { motion, speed_squared, limit } = Pace.worst(step, limits)
 
   // This rounds up, so that a speed that's over its limit never prints as equal to it.
-  speed = (velocity.length_squared() - 1).isqrt() + 1
-  (verb, actual, limit) = if velocity.z > limits.climb {
-    ("climbs", velocity.z, limits.climb)
-  } else if -velocity.z > limits.descent {
-    ("descends", -velocity.z, limits.descent)
-  } else {
-    ("flies", speed, limits.speed)
-  }
-
-  "{verb} at {meters(actual)} m/s, and the limit is {meters(limit)}"
+  speed = (speed_squared - 1).isqrt() + 1
+  "{motion.name} at {meters(speed)} m/s, and the limit is {meters(limit)}"
 }
