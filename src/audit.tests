@@ -95,6 +95,11 @@ test "a spare drone has to be dark" {
     == [(0, tick, :stray_light(1))]
 }
 
+test "an unfilled point doesn't hide a lit spare" {
+  expect faults(flight_with(0, [], []), flight_with(1, [], lit(64, 96)))
+    == [(0, 64, :unfilled(star)), (0, 64, :stray_light(1))]
+}
+
 test "drones start and end on the pads" {
   pad = Spot { at: pads[1], color: dark }
   expect faults_of_spare([(160, Vector(0, 0, 1))]) == [(1, 160, :unfilled(pad))]
