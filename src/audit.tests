@@ -160,24 +160,27 @@ fn plain_faults(flights: [Flight], tick: Int) -> List<Sighting> {
     }
   }
 
-  if plain_picture_fault(now, tick) is some(fault) {
-    found.push((if fault is :unfilled(_) { "gap" } else { "stray" }, 0, fault))
+  if due_on(tick) is some(due) {
+    for spot in due {
+      if not now.has(spot) { found.push(("gap", 0, :unfilled(spot))) }
+    }
+
+    for drone, seen in now {
+      if seen.color != dark and due.all(spot => spot.at != seen.at) {
+        found.push(("stray", 0, :stray_light(drone)))
+      }
+    }
   }
 
   found.map(((kind, harm, fault)) => Sighting { kind, harm, tick, fault })
 }
 
-fn plain_picture_fault(now: [Spot], tick: Int) -> Fault? {
-  due: List<Spot> = match tick {
+fn due_on(tick: Int) -> List<Spot>? {
+  match tick {
     0 | 160 => pads.map(at => Spot { at, color: dark })
     64..=96 => [star]
-    else => return none
+    else => none
   }
-
-  if due.first_where(spot => not now.has(spot)) is some(spot) { return :unfilled(spot) }
-  :stray_light(
-    try now.find_where(seen => seen.color != dark and due.all(spot => spot.at != seen.at))
-  )
 }
 
 fn erratic_flight(edit rng: random.Rng, drone: Size) -> Flight {
