@@ -30,4 +30,4 @@
 - A rejected plan still gets its views and report, and it removes the flights of an earlier plan in that folder.
 - A plan removes or replaces a file only if some plan could have given it that very name, whoever wrote it. So `views/picture-07-old.png` goes, and `views/picture-01-sun (copy).png` stays. `check` ignores files with other names.
 - The report is written last, so a folder that has one is complete. Commands on one folder wait for each other.
-- A report gives only the worst fault of each kind in each transition. The three speed limits are one kind, whose worst fault is the one that's the most times over its limit. A fault during a picture's hold counts against the transition that led to it. On a tick when a point is unfilled, stray lights aren't reported.
+- A report gives only the worst fault of each kind in each transition. The three speed limits are one kind, whose worst fault is the one that's the most times over its limit. A fault during a picture's hold counts against the transition that led to it.

@@ -1,7 +1,7 @@
 // Decides whether a show is accepted. It sees only the show and the packed flight files, and trusts
 // nothing that the planner says.
 import ./between_ticks { never_collide, safe_flights_never_collide }
-import ./findings { Fault, Finding, blame, note }
+import ./findings { Fault, Finding, blame, note, note_all }
 import ./fleet { Fleet }
 import ./flight { Flight }
 import ./formation { launch_pads }
@@ -199,18 +199,13 @@ fn check_pictures(performance: Performance, limits: Limits) -> List<Finding> {
 
   var findings = List<Finding>(), fleet = Fleet(performance.flights)
   var roles = Roles(fleet, performance.pads)
-  if picture_fault(fleet, performance.pads, edit roles) is some(fault) {
-    note(edit findings, Finding { scene: 0, tick: 0, fault }, limits)
-  }
-
+  note_all(edit findings, 0, 0, picture_faults(fleet, performance.pads, edit roles), limits)
   for index, scene in performance.scenes {
     fleet.advance_to(scene.arrival)
     roles = Roles(fleet, scene.spots)
     for tick in scene.arrival..=scene.end {
       fleet.advance_to(tick)
-      if picture_fault(fleet, scene.spots, edit roles) is some(fault) {
-        note(edit findings, Finding { scene: index, tick, fault }, limits)
-      }
+      note_all(edit findings, index, tick, picture_faults(fleet, scene.spots, edit roles), limits)
     }
   }
 
@@ -225,22 +220,30 @@ fn Roles.new(fleet: Fleet, spots: [Spot]) -> Roles {
   Roles { drones: List.filled(spots.size, 0), spots: List.filled(fleet.positions.size, none) }
 }
 
-fn picture_fault(fleet: Fleet, spots: [Spot], edit roles: Roles) -> Fault? {
-  claim if result is some(fault) {
-    fault.is_in_picture(fleet.flights, spots, fleet.tick)
-  } else {
-    shows(fleet.flights, spots, fleet.tick)
-  }
+fn picture_faults(fleet: Fleet, spots: [Spot], edit roles: Roles) -> List<Fault> {
+  claim every fault in result { fault.is_in_picture(fleet.flights, spots, fleet.tick) }
+  claim if result.is_empty() { shows(fleet.flights, spots, fleet.tick) }
 
+  var faults = List<Fault>()
+  if find_unfilled(fleet, spots, edit roles) is some(spot) { faults.push(:unfilled(spot)) }
+  if find_stray(fleet, spots, edit roles) is some(drone) { faults.push(:stray_light(drone)) }
+  faults
+}
+
+fn find_unfilled(fleet: Fleet, spots: [Spot], edit roles: Roles) -> Spot? {
   for index, spot in spots {
     if fills(fleet, roles.drones[index], spot) { continue }
-    roles.drones[index] = find_filler(fleet, spot) else return :unfilled(spot)
+    roles.drones[index] = find_filler(fleet, spot) else return spot
   }
 
+  none
+}
+
+fn find_stray(fleet: Fleet, spots: [Spot], edit roles: Roles) -> Size? {
   for drone, at in fleet.positions {
     if roles.spots[drone] is some(index) and spots[index].at == at { continue }
     if fleet.color(drone) == dark { continue }
-    roles.spots[drone] = spots.find_where(spot => spot.at == at) else return :stray_light(drone)
+    roles.spots[drone] = spots.find_where(spot => spot.at == at) else return drone
   }
 
   none

@@ -86,7 +86,7 @@ test "a point needs its drone, in its color, on every tick of the hold" {
 
   tick = each(64, 70, 96)
   expect faults(flight_with(0, [(tick, Vector(0, 1, 0))], lit(64, 96)), spare)
-    == [(0, tick, :unfilled(star))]
+    == [(0, tick, :unfilled(star)), (0, tick, :stray_light(0))]
 }
 
 test "a spare drone has to be dark" {
@@ -107,7 +107,7 @@ test "drones start and end on the pads" {
   expect faults(flight_with(0, [], lit(64, 96)), astray) == [(0, 0, :unfilled(pad))]
 }
 
-fn picture_faults(first: Flight, second: Flight) -> List<(Int, Int, Fault)> {
+fn faults_in_picture(first: Flight, second: Flight) -> List<(Int, Int, Fault)> {
   faults(first, second).filter(found => found.2 is :unfilled(_) | :stray_light(_))
 }
 
@@ -117,12 +117,12 @@ const to_second_pad = Vector(2000, 0, 0)
 test "a point isn't called unfilled, or its drone a stray, when a second drone is on it" {
   tick = each(64, 70)
   intruder = flight_with(1, [(tick, to_first_pad)], [(tick, each(dark, red))])
-  expect picture_faults(flight_with(0, [], lit(64, 96)), intruder) == []
+  expect faults_in_picture(flight_with(0, [], lit(64, 96)), intruder) == []
 }
 
 test "a point isn't called unfilled when another drone has taken it over" {
   first = flight_with(0, [(96, to_second_pad)], lit(64, 95))
-  expect picture_faults(first, flight_with(1, [(96, to_first_pad)], lit(96, 96))) == []
+  expect faults_in_picture(first, flight_with(1, [(96, to_first_pad)], lit(96, 96))) == []
 }
 
 // Reads a flight that `flight_with` made, which has a segment and a fade for each tick.

@@ -105,3 +105,23 @@ pub fn note(edit findings: List<Finding>, finding: Finding, limits: Limits) {
     findings.push(finding)
   }
 }
+
+pub fn note_all(
+  edit findings: List<Finding>,
+  scene: Size,
+  tick: Size,
+  faults: [Fault],
+  limits: Limits,
+) {
+  claim every other: Int {
+    blame(findings, other)
+      == ((other == scene and not faults.is_empty()) or blame(old findings, other))
+  }
+
+  claim every kept in findings {
+    (kept.scene == scene and kept.tick == tick and faults.has(kept.fault))
+      or (old findings).has(kept)
+  }
+
+  for fault in faults { note(edit findings, Finding { scene, tick, fault }, limits) }
+}
