@@ -95,6 +95,12 @@ test "a spare drone has to be dark" {
     == [(0, tick, :stray_light(1))]
 }
 
+test "a spare drone has to stay dark on its way to a picture, and from it" {
+  (scene, tick) = each((0, 1), (0, 63), (1, 97), (1, 159))
+  expect faults(flight_with(0, [], lit(1, 159)), flight_with(1, [], lit(tick, tick)))
+    == [(scene, tick, :stray_light(1))]
+}
+
 test "an unfilled point doesn't hide a lit spare" {
   expect faults(flight_with(0, [], []), flight_with(1, [], lit(64, 96)))
     == [(0, 64, :unfilled(star)), (0, 64, :stray_light(1))]
