@@ -8,7 +8,8 @@ import ./formation { launch_pads }
 import ./formula { place_at, place_of }
 import ./proximity { Watch }
 import ./rules {
-  are_parked, full_pads_hold_all, is_safe, is_safe_on, keeps_speed, shows, stays_safe,
+  are_parked, full_pads_hold_all, is_safe, is_safe_on, keeps_speed, shows, spares_stay_dark,
+  stays_safe,
 }
 import ./schedule { Performance, Scene, are_in_order, are_unpacked, follow_show, scene_at }
 import ./show { Limits, Show, Spot }
@@ -35,6 +36,7 @@ spec fn is_flown_safely(flights: [Flight], scene: Scene, limits: Limits, until: 
 
 spec fn looks_right(performance: Performance, scene: Scene) -> Bool {
   is_held(performance.flights, scene)
+    and spares_stay_dark(performance.flights, scene.departure, scene.arrival)
     and if scene.spans(0) { shows(performance.flights, performance.pads, 0) }
 }
 
@@ -74,7 +76,7 @@ pub fn audit(show: Show, files: [List<u8>]) -> Verdict {
 
   claim if succeeds and result.is_accepted() { is_safe(result.performance.flights, show.limits) }
   claim if succeeds and result.is_accepted() {
-    every scene in result.performance.scenes { is_held(result.performance.flights, scene) }
+    every scene in result.performance.scenes { looks_right(result.performance, scene) }
   }
 
   claim if succeeds and result.is_accepted() { starts_and_ends_parked(result.performance) }

@@ -178,6 +178,14 @@ fn plain_faults(flights: [Flight], tick: Int) -> List<Sighting> {
     }
   }
 
+  (departure, arrival) = if tick < 96 { (0, 64) } else { (96, 160) }
+  for drone, flight in flights {
+    is_spare = [departure, arrival].all(end => seen_on(flight, end).color == dark)
+    if is_spare and tick < arrival and now[drone].color != dark {
+      found.push(("stray", 0, :stray_light(drone)))
+    }
+  }
+
   found.map(((kind, harm, fault)) => Sighting { kind, harm, tick, fault })
 }
 

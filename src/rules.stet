@@ -92,6 +92,20 @@ pub spec fn is_on_any(flight: Flight, spots: [Spot], tick: Int) -> Bool {
   any spot in spots { is_at(flight, spot, tick) }
 }
 
+// A drone that has no light to show at either end of a transition.
+pub spec fn is_spare(flight: Flight, departure: Int, arrival: Int) -> Bool {
+  is_dark(flight, departure) and is_dark(flight, arrival)
+}
+
+pub spec fn spares_stay_dark(flights: [Flight], departure: Int, arrival: Int) -> Bool {
+  opaque
+  every tick in departure..=arrival {
+    every flight in flights {
+      if is_spare(flight, departure, arrival) { is_dark(flight, tick) }
+    }
+  }
+}
+
 // No point can have two drones.
 pub proof fn no_place_is_shared(
   flights: [Flight],
