@@ -3,13 +3,13 @@
 ## Open questions
 - SPEC.md asks for separation "on every tick", and says nothing of the time between ticks. So that no drone can slip through another unseen, a show is refused if a drone could cover more than half the separation in one tick. Should the full separation hold between ticks too?
 - SPEC.md doesn't say which "speed limits" there are. A show has three: overall speed, climb and descent. Should acceleration be limited too? Drones ease in and out of every move, but nothing checks by how much.
-- SPEC.md says that "spare drones stay dark". That's required while a picture is held. In a transition, a drone that becomes a spare takes a second to fade out, and one that joins the next picture lights up on its way. Should either be dark for the whole trip?
+- SPEC.md says that "spare drones stay dark". That's required while a picture is held, and through a transition for a drone that's dark at both its ends. But a drone that becomes a spare takes a second to fade out, and one that joins the next picture lights up on its way, and the audit lets those two show anything. Should either be dark for the whole trip?
 - SPEC.md has each flight in "a few kilobytes", and sets no limit on a show's length. A flight grows by about 100 bytes for each crowded picture, and by 1 KB or more for ten minutes of flying, so 60 pictures take 6 KB. No flight is refused for its size. Is there a size that a drone can't hold?
 
 ## Rules that must always hold
 1. In an accepted show, no two drones are ever closer than the separation, on any tick.
 2. In an accepted show, no drone breaks a speed limit or goes below the ground, on any tick.
-3. While a picture is held, each of its points has exactly one drone, in its color, and every other drone is dark.
+3. While a picture is held, each of its points has exactly one drone, in its color, and every other drone is dark. A drone that's dark at both ends of a transition is dark all through it.
 4. A show is accepted on the evidence of its packed flight files alone, and flight files are written only for an accepted show.
 5. A flight plays back exactly on the curves that were packed, with no drift, however long it is.
 6. Every transition that couldn't be solved is named in the report, and every fault that's reported is real, at its tick and for its drones.

@@ -8,8 +8,8 @@ import ./formation { launch_pads }
 import ./formula { place_at, place_of }
 import ./proximity { Watch }
 import ./rules {
-  are_parked, full_pads_hold_all, is_safe, is_safe_on, keeps_speed, shows, spares_stay_dark,
-  stays_safe,
+  are_parked, full_pads_hold_all, is_lit_spare, is_safe, is_safe_on, keeps_speed, shows,
+  spares_stay_dark, stays_safe,
 }
 import ./schedule { Performance, Scene, are_in_order, are_unpacked, follow_show, scene_at }
 import ./show { Limits, Show, Spot }
@@ -34,9 +34,12 @@ spec fn is_flown_safely(flights: [Flight], scene: Scene, limits: Limits, until: 
   }
 }
 
+spec fn is_lit_right(flights: [Flight], scene: Scene) -> Bool {
+  spares_stay_dark(flights, scene.departure, scene.arrival) and is_held(flights, scene)
+}
+
 spec fn looks_right(performance: Performance, scene: Scene) -> Bool {
-  is_held(performance.flights, scene)
-    and spares_stay_dark(performance.flights, scene.departure, scene.arrival)
+  is_lit_right(performance.flights, scene)
     and if scene.spans(0) { shows(performance.flights, performance.pads, 0) }
 }
 
@@ -202,16 +205,75 @@ fn check_pictures(performance: Performance, limits: Limits) -> List<Finding> {
   var findings = List<Finding>(), fleet = Fleet(performance.flights)
   var roles = Roles(fleet, performance.pads)
   note_all(edit findings, 0, 0, picture_faults(fleet, performance.pads, edit roles), limits)
-  for index, scene in performance.scenes {
-    fleet.advance_to(scene.arrival)
-    roles = Roles(fleet, scene.spots)
-    for tick in scene.arrival..=scene.end {
-      fleet.advance_to(tick)
-      note_all(edit findings, index, tick, picture_faults(fleet, scene.spots, edit roles), limits)
-    }
+  for index in 0..performance.scenes.size {
+    invariant fleet.tick == if index == 0 { 0 } else { performance.scenes[index - 1].end }
+
+    check_scene(edit findings, edit fleet, performance, index, limits)
   }
 
   findings
+}
+
+// Plays the fleet from a scene's departure to its end.
+fn check_scene(
+  edit findings: List<Finding>,
+  edit fleet: Fleet,
+  performance: Performance,
+  index: Size,
+  limits: Limits,
+) {
+  proved require are_in_order(performance.scenes) and index < performance.scenes.size
+  proved require fleet.flights == performance.flights
+    and fleet.tick == performance.scenes[index].departure
+  claim fleet.flights == performance.flights and fleet.tick == performance.scenes[index].end
+  claim every other: Int {
+    if blame(old findings, other) { blame(findings, other) }
+  }
+
+  claim every found in findings {
+    (old findings).has(found) or found.is_real(performance, limits)
+  }
+
+  claim blame(findings, index) or is_lit_right(performance.flights, performance.scenes[index])
+
+  scene = performance.scenes[index]
+  if find_lit_spare(edit fleet, scene.arrival) is some((tick, drone)) {
+    note(edit findings, Finding { scene: index, tick, fault: :stray_light(drone) }, limits)
+  }
+
+  var roles = Roles(fleet, scene.spots)
+  for tick in scene.arrival..=scene.end {
+    fleet.advance_to(tick)
+    note_all(edit findings, index, tick, picture_faults(fleet, scene.spots, edit roles), limits)
+  }
+}
+
+// Plays the fleet through a transition, and returns the first tick on which a spare is lit, and
+// that spare. Who the spares are is known only on arrival, so the transition is then played again.
+fn find_lit_spare(edit fleet: Fleet, arrival: Size) -> (Size, Size)? {
+  claim fleet.flights == old fleet.flights and fleet.tick == arrival
+  claim if result is some((tick, drone)) {
+    is_lit_spare(fleet.flights, drone, old fleet.tick, arrival, tick)
+  } else {
+    spares_stay_dark(fleet.flights, old fleet.tick, arrival)
+  }
+
+  var replay = copy fleet
+  fleet.advance_to(arrival)
+  are_spare = List.filled_by(
+    fleet.positions.size,
+    drone => replay.color(drone) == dark and fleet.color(drone) == dark,
+  )
+
+  while replay.tick < arrival {
+    for drone, is_spare in are_spare {
+      if is_spare and replay.color(drone) != dark { return (replay.tick, drone) }
+    }
+
+    replay.advance()
+  }
+
+  none
 }
 
 // Which drone was last seen on each point, and which point each drone was last seen on. They're

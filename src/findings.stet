@@ -3,7 +3,9 @@ import ./flight { Flight }
 import ./formula { place_at }
 import ./pace { Pace }
 import ./proximity { NearMiss }
-import ./rules { are_apart, gap_squared, is_dark, is_filled, is_on_any, is_slow_enough }
+import ./rules {
+  are_apart, gap_squared, is_dark, is_filled, is_lit_spare, is_on_any, is_slow_enough,
+}
 import ./schedule { Performance }
 import ./show { Limits, Spot }
 import ./space { Vector }
@@ -45,7 +47,9 @@ pub spec fn Finding.is_real(self, performance: Performance, limits: Limits) -> B
   scene.spans(@tick)
     and (@fault.is_in_motion(flights, limits, @tick)
       or (@tick >= scene.arrival and @fault.is_in_picture(flights, scene.spots, @tick))
-      or (@tick == 0 and @fault.is_in_picture(flights, pads, @tick)))
+      or (@tick == 0 and @fault.is_in_picture(flights, pads, @tick))
+      or (@fault is :stray_light(drone)
+        and is_lit_spare(flights, drone, scene.departure, scene.arrival, @tick)))
 }
 
 // These drones break a limit on this tick, by exactly this much.

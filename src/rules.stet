@@ -93,7 +93,7 @@ pub spec fn is_on_any(flight: Flight, spots: [Spot], tick: Int) -> Bool {
 }
 
 // A drone that has no light to show at either end of a transition.
-pub spec fn is_spare(flight: Flight, departure: Int, arrival: Int) -> Bool {
+spec fn is_spare(flight: Flight, departure: Int, arrival: Int) -> Bool {
   is_dark(flight, departure) and is_dark(flight, arrival)
 }
 
@@ -104,6 +104,17 @@ pub spec fn spares_stay_dark(flights: [Flight], departure: Int, arrival: Int) ->
       if is_spare(flight, departure, arrival) { is_dark(flight, tick) }
     }
   }
+}
+
+pub spec fn is_lit_spare(
+  flights: [Flight],
+  drone: Int,
+  departure: Int,
+  arrival: Int,
+  tick: Int,
+) -> Bool {
+  flight = flights.get(drone) else return false
+  departure < tick < arrival and is_spare(flight, departure, arrival) and not is_dark(flight, tick)
 }
 
 // No point can have two drones.
