@@ -29,3 +29,9 @@ test "nothing can be drawn off the canvas" (start: Point, end: Point, color: Col
   canvas.add_marker(end)
   expect canvas.develop().rgb.size == 33 * 19 * 3
 }
+
+test "a fault anywhere leaves a mark" (at: Point) {
+  var canvas = blank()
+  canvas.add_marker(at)
+  expect canvas.develop().rgb.chunks(3).any(color => color is [255, 255, 255])
+}
