@@ -31,3 +31,4 @@
 - A plan removes or replaces a file only if some plan could have given it that very name, whoever wrote it. So `views/picture-07-old.png` goes, and `views/picture-01-sun (copy).png` stays. `check` ignores files with other names.
 - The report is written last, so a folder that has one is complete. Commands on one folder wait for each other.
 - A report gives only the worst fault of each kind in each transition. The three speed limits are one kind, whose worst fault is the one that's the most times over its limit. A fault during a picture's hold counts against the transition that led to it.
+- All views share one frame, which fits the pictures. A fault outside it gets part of a ring on the nearest edge, or on the bottom one if it's behind the audience.

@@ -52,18 +52,15 @@ pub fn Canvas.add_streak(edit self, start: Point, end: Point, color: Color) {
   }
 }
 
-// Circles a point in white, to point out a fault.
+// Circles a point in white, to point out a fault. If the point is out of view, the ring straddles
+// the nearest edge, or the bottom one if it's behind the audience.
 pub fn Canvas.add_marker(edit self, at: Point) {
-  center = @disc(@camera.see(at) else return)
+  center = @disc(@camera.see(at) else Sighting { right: 0.0, up: -0.5, scale: 0.0 })
+  (x, y) = (center.x.clamp(0.0, F64(@width)), center.y.clamp(0.0, F64(@height)))
   radius = F64(@height) / 40.0
   for degrees in 0..360 by 3 {
     angle = F64(degrees).to_radians()
-    dot = Disc {
-      x: center.x + radius * angle.cos(),
-      y: center.y + radius * angle.sin(),
-      radius: 0.9,
-    }
-
+    dot = Disc { x: x + radius * angle.cos(), y: y + radius * angle.sin(), radius: 0.9 }
     @add_glow(dot, Color(255, 255, 255), 1.0)
   }
 }
