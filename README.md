@@ -82,7 +82,7 @@ makes of its text. Only the last of them rules out a crash.
 - On every tick of each picture's hold, each point has exactly one drone, in its color, and every
   other drone is dark.
 - A drone that's dark at both ends of a transition is dark all through it.
-- Every drone starts and ends dark, alone on a pad on the ground.
+- Every drone starts and ends dark, alone on a pad on the ground, and stays so after the landing.
 - No two drones collide between ticks. If they fly straight from one tick's place to the next, they
   keep at least 86% of the separation.
 

@@ -8,8 +8,8 @@ import ./formation { launch_pads }
 import ./formula { place_at, place_of }
 import ./proximity { Watch }
 import ./rules {
-  are_parked, full_pads_hold_all, is_lit_spare, is_safe, is_safe_on, keeps_speed, shows,
-  spares_stay_dark, stays_safe,
+  are_parked, are_parked_for_good, full_pads_hold_all, is_lit_spare, is_safe, is_safe_on,
+  keeps_speed, shows, spares_stay_dark, stay_parked, stays_safe,
 }
 import ./schedule { Performance, Scene, are_in_order, are_unpacked, follow_show, scene_at }
 import ./show { Limits, Show, Spot }
@@ -52,7 +52,7 @@ proof fn breaks_a_rule(finding: Finding, performance: Performance, limits: Limit
 spec fn starts_and_ends_parked(performance: Performance) -> Bool {
   not performance.scenes.is_empty()
     and are_parked(performance.flights, performance.pads, 0)
-    and are_parked(performance.flights, performance.pads, performance.last_tick())
+    and are_parked_for_good(performance.flights, performance.pads, performance.last_tick())
 }
 
 pub fn audit(show: Show, files: [List<u8>]) -> Verdict {
@@ -109,6 +109,7 @@ pub fn audit(show: Show, files: [List<u8>]) -> Verdict {
     // The pads are full at the launch, and again at the landing.
     full_pads_hold_all(performance.flights, performance.pads, 0)
     full_pads_hold_all(performance.flights, performance.pads, performance.last_tick())
+    stay_parked(performance.flights, performance.pads, performance.last_tick())
   }
 
   prove every finding in findings {

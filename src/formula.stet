@@ -97,3 +97,14 @@ pub spec fn faded(start: Color, fades: [Fade], tick: Int) -> Shade {
 }
 
 pub spec fn shade_at(flight: Flight, tick: Int) -> Shade { faded(dark, flight.fades, tick) }
+
+pub spec fn fading_time(fades: [Fade]) -> Int { fades.sum(fade => fade.ticks) }
+
+pub proof fn stops_fading(start: Color, fades: [Fade], end: Int, later: Int) {
+  require fading_time(fades) <= end <= later
+  claim faded(start, fades, later) == faded(start, fades, end)
+  decreases fades.size
+
+  if fades.is_empty() { return }
+  stops_fading(fades[0].color, fades[1..], end - fades[0].ticks, later - fades[0].ticks)
+}

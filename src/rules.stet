@@ -1,6 +1,9 @@
 // What an accepted show promises, in terms of the flights' formulas. Only claims use this.
 import ./flight { Flight }
-import ./formula { Place, Wait, comes_to_rest, duration, place_at, place_of, shade_at, shade_of }
+import ./formula {
+  Place, Wait, comes_to_rest, duration, fading_time, place_at, place_of, shade_at, shade_of,
+  stops_fading,
+}
 import ./show { Limits, Spot }
 import ./space { dark, ticks_per_second }
 
@@ -143,4 +146,28 @@ pub proof fn full_pads_hold_all(flights: [Flight], pads: [Spot], tick: Int) {
 
   seen = flights.map(flight => (place_at(flight, tick), shade_at(flight, tick)))
   pigeonhole(pads, pad => (place_of(pad.at), shade_of(dark)), seen)
+}
+
+pub spec fn are_parked_for_good(flights: [Flight], pads: [Spot], end: Int) -> Bool {
+  opaque
+  every wait: Wait { are_parked(flights, pads, end + wait.ticks) }
+}
+
+pub proof fn stay_parked(flights: [Flight], pads: [Spot], end: Size) {
+  require every flight in flights {
+    duration(flight.segments) <= end and fading_time(flight.fades) <= end
+  }
+
+  require are_parked(flights, pads, end)
+  claim are_parked_for_good(flights, pads, end)
+
+  prove every wait: Wait { are_parked(flights, pads, end + wait.ticks) } by {
+    prove every flight in flights {
+      place_at(flight, end + wait.ticks) == place_at(flight, end)
+        and shade_at(flight, end + wait.ticks) == shade_at(flight, end)
+    } by {
+      comes_to_rest(place_of(flight.start), flight.segments, end, end + wait.ticks)
+      stops_fading(dark, flight.fades, end, end + wait.ticks)
+    }
+  }
 }

@@ -2,7 +2,7 @@
 import ./flight { Flight }
 import ./flight_file { Damage }
 import ./formation
-import ./formula { duration }
+import ./formula { duration, fading_time }
 import ./show { Picture, Show, Spot }
 
 // A transition, and then the picture that it leads to, which is held from `arrival` to `end`,
@@ -91,7 +91,10 @@ pub fn load(show: Show, files: [List<u8>]) -> Performance fails Misfit {
   }
 
   claim if succeeds {
-    every flight in result.flights { duration(flight.segments) <= result.last_tick() }
+    every flight in result.flights {
+      duration(flight.segments) <= result.last_tick()
+        and fading_time(flight.fades) <= result.last_tick()
+    }
   }
 
   var flights = List<Flight>()
