@@ -90,6 +90,7 @@ makes of its text. Only the last of them rules out a crash.
 
 - Every transition has one entry, in order. It says `UNSOLVED` if a rule is broken on a tick of that
   transition or of the hold after it, and `ok` if none is.
+- Its last line says `accepted` if every transition is `ok`, and otherwise `rejected`.
 - Each fault that the audit finds is real: on that tick, in that transition, for those drones or that
   point, and by that amount. Putting it into words is only tested.
 
@@ -97,6 +98,7 @@ makes of its text. Only the last of them rules out a crash.
 
 - `plan` saves flights only if those same bytes were accepted for the show that its command line
   names. It exits with 0 only once it has saved them all in the folder that it was given.
+- It clears the folder before it saves flights or a report, and never once the flights are saved.
 - `check` exits with 0 only if the bytes that it read from its folder were accepted for the show that
   its command line names.
 - When either finishes, what it has printed is the report of such an audit.
@@ -121,11 +123,11 @@ unsafe show accepted.
   pictures, and for one with three 10-minute transitions. Longer shows have larger flights, and none
   is refused for its size.
 - That a report gives the worst fault of each kind, which is compared with a plain model, and how it
-  words its faults, its times and its last line.
+  words its faults, its times and its totals.
 - That unpacking undoes packing, that a damaged file is refused, and that files which fit the show
   aren't. A Python script also reads the files of a 300-drone show and checks every tick, with none
   of the program's code.
 - That a folder with a report has that report's flights, even after a kill, a power cut or two
   commands at once.
-- Reading a show's text, the layout of the pads, the views, the files' names, and clearing away an
-  earlier plan.
+- Reading a show's text, the layout of the pads, the views, the files' names, and which files
+  are cleared away.

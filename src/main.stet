@@ -66,6 +66,16 @@ claim before output.save_flights(target, files) {
   }
 }
 
+// A folder is cleared before it gets flights or a report, and never after its flights are saved.
+// The report comes last.
+claim before output.clear(_) { output.save_flights never called }
+
+claim before output.save_flights(target, _) {
+  output.clear(target) returned _ and output.finish never called
+}
+
+claim before output.finish(target, _) { output.clear(target) returned _ }
+
 // A new way to write files has to be listed here, so that it can't get around that rule unnoticed.
 claim never uses files except [
   files.read,

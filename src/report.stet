@@ -53,6 +53,10 @@ fn entry(verdict: Verdict, index: Size, limits: Limits, summaries: [Summary]) ->
 }
 
 fn conclusion(show: Show, files: [List<u8>], verdict: Verdict) -> Text {
+  claim result.bytes.starts_with(
+    if verdict.is_accepted() { "accepted: ".bytes } else { "rejected: ".bytes }
+  )
+
   scenes = verdict.performance.scenes
   if not verdict.is_accepted() {
     unsolved = Set.of(verdict.findings.map(finding => finding.scene)).size
