@@ -134,6 +134,8 @@ fn check_motion(performance: Performance, limits: Limits) -> List<Finding> {
   var before = copy fleet.positions
   for tick in 0..scenes[scenes.size - 1].end + 1 {
     invariant fleet.flights == flights and watch.separation == limits.separation
+
+    // `before` is one tick behind, which is what makes a step a speed.
     invariant every drone, flight in flights {
       place_of(before[drone]) == place_at(flight, tick - 1)
     }
