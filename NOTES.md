@@ -1,10 +1,10 @@
 # Notes
 
 ## Open questions
-- SPEC.md asks for separation "on every tick", and says nothing of the time between ticks. So that no drone can slip through another unseen, a show is refused if a drone could cover more than half the separation in one tick. Should the full separation hold between ticks too?
-- SPEC.md doesn't say which "speed limits" there are. A show has three: overall speed, climb and descent. Should acceleration be limited too? Drones ease in and out of every move, but nothing checks by how much.
+- SPEC.md asks for separation "on every tick", and says nothing of the time between ticks. So that no drone can slip through another unseen, a show is refused if a drone could cover more than half the separation in one tick. That guarantees 86% of the separation, and in one crowded show at top speed, two drones came 1 mm inside their 1.5 m. Should the full separation hold between ticks too?
+- SPEC.md doesn't say which "speed limits" there are. A show has three: overall speed, climb and descent. Should acceleration be limited too? Drones ease in and out of every move, but nothing checks by how much. The example reaches about 1 g, a crowded show at 24 m/s that the planner timed reaches 9 g, and a climb of 210 m in 2 s, at 32 g, is accepted.
 - SPEC.md says that "spare drones stay dark". That's required while a picture is held, and through a transition for a drone that's dark at both its ends. But a drone that becomes a spare takes a second to fade out, and one that joins the next picture lights up on its way, and the audit lets those two show anything. Should either be dark for the whole trip?
-- SPEC.md has each flight in "a few kilobytes", and sets no limit on a show's length. A flight grows by about 100 bytes for each crowded picture, and by 1 KB or more for ten minutes of flying, so 60 pictures take 6 KB. No flight is refused for its size. Is there a size that a drone can't hold?
+- SPEC.md has each flight in "a few kilobytes", and sets no limit on a show's length. A flight grows by about 100 bytes for each crowded picture, and by 1 KB or more for ten minutes of flying, so 60 pictures take 6 KB, and five long 10-minute transitions take nearly 7. No flight is refused for its size. Is there a size that a drone can't hold?
 
 ## Rules that must always hold
 1. In an accepted show, no two drones are ever closer than the separation, on any tick.

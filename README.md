@@ -23,10 +23,12 @@ in lockstep, 32 ticks a second, and accepts the show only if every tick keeps yo
 | `views/film.png` | With `--film`, the whole show as an animated PNG, which a browser can play. |
 
 `check` audits a folder's flight files against a show, and `trace` prints one flight as CSV. The exit
-code is 0 for an accepted show, 1 for a rejected one, and 2 for bad input.
+code is 0 for an accepted show, 1 for a rejected one, and 2 for bad input or a file that can't be read
+or written.
 
 The example has 300 drones and six pictures. It's planned in under a second, and its largest flight
-is 534 bytes. The largest fleet, 4,000 drones, takes from ten seconds to a few minutes.
+is 534 bytes. The largest fleet, 4,000 drones, takes from ten seconds to a few minutes. It needs
+about 1 GB for a 10-minute transition, and one transition is planned on each core at once.
 
 ## Writing a show
 
