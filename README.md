@@ -92,7 +92,7 @@ makes of its text. Only the last of them rules out a crash.
 
 - Every transition has one entry, in order. It says `UNSOLVED` if a rule is broken on a tick of that
   transition or of the hold after it, and `ok` if none is.
-- Its last line says `accepted` if every transition is `ok`, and otherwise `rejected`.
+- After those entries, it says `accepted` if every transition is `ok`, and otherwise `rejected`.
 - Each fault that the audit finds is real: on that tick, in that transition, for those drones or that
   point, and by that amount. Putting it into words is only tested.
 
