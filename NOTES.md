@@ -1,10 +1,7 @@
 # Notes
 
 ## Open questions
-- SPEC.md asks for separation "on every tick", and says nothing of the time between ticks. So that no drone can slip through another unseen, a show is refused if a drone could cover more than half the separation in one tick. That guarantees 86% of the separation, and in one crowded show at top speed, two drones came 1 mm inside their 1.5 m. Should the full separation hold between ticks too?
-- SPEC.md doesn't say which "speed limits" there are. A show has three: overall speed, climb and descent. Should acceleration be limited too? Drones ease in and out of every move, but nothing checks by how much. The example reaches about 1 g, a crowded show at 24 m/s that the planner timed reaches 9 g, and a climb of 210 m in 2 s, at 32 g, is accepted.
-- SPEC.md says that "spare drones stay dark". That's required while a picture is held, and through a transition for a drone that's dark at both its ends. But a drone that becomes a spare takes a second to fade out, and one that joins the next picture lights up on its way, and the audit lets those two show anything. Should either be dark for the whole trip?
-- SPEC.md has each flight in "a few kilobytes", and sets no limit on a show's length. A flight grows by about 100 bytes for each crowded picture, and by 1 KB or more for ten minutes of flying, so 60 pictures take 6 KB, and five long 10-minute transitions take nearly 7. No flight is refused for its size. Is there a size that a drone can't hold?
+None.
 
 ## Rules that must always hold
 1. In an accepted show, no two drones are ever closer than the separation, on any tick.
@@ -17,18 +14,24 @@
 8. Each flight of a long, crowded show fits in a few kilobytes: 4 KB for 300 drones and 30 pictures in 15 minutes.
 9. In an accepted show, every drone starts and ends dark on a pad, and no two collide between ticks.
 10. If a report says "fly N would be enough", that transition is solved when it's given that time.
+11. In an accepted show, no drone, lit or dark, is outside the fence or above the ceiling on any tick, and one that's below the floor has exactly some pad's x and y. A place exactly on a limit keeps it.
+12. A show with no fence, ceiling or floor gets the same flights, report and views as it did before there were such settings.
 
 ## Other rules
 - Drones start dark on a square of pads around the origin, two separations apart. The show ends with a landing, in which a drone may take any pad.
-- Spare drones wait in a wall four separations behind the picture.
-- Lit drones dim to 40% while they travel.
-- If delays and detours can't clear a transition, its formations swell before the trip and shrink after it, when there's time for that.
+- Spare drones wait in a wall four separations behind the picture. If any of that wall would be outside the fence, above the ceiling or below the floor, they wait elsewhere in the area.
+- Lit drones dim to 40% while they travel. A drone that becomes a spare takes a second to fade out, and one that joins the next picture lights up on its way.
+- If delays and detours can't clear a transition, its formations swell before the trip and shrink after it, when there's time for that. Trips, detours and swelling all keep to the area.
+- With a floor, drones take off and land vertically, and the first picture's `fly` includes the climb.
+- Where the area leaves no room to promise a time, an unsolved transition says "the area may be too tight".
 - The search for delays and detours has a budget, so a transition that's reported as unsolved may still have a solution.
 - The same show always gets the same flights.
 - A picture is bad input if it has no points, more points than there are drones, or two points closer than the separation.
+- A picture's point that's below the floor is bad input even if it's right above a pad.
 - Lengths have at most three decimals. A comment takes a whole line, and a picture's name has at most 64 characters.
 - A rejected plan still gets its views and report, and it removes the flights of an earlier plan in that folder.
 - A plan removes or replaces a file only if some plan could have given it that very name, whoever wrote it. So `views/picture-07-old.png` goes, and `views/picture-01-sun (copy).png` stays. `check` ignores files with other names.
 - The report is written last, so a folder that has one is complete. Commands on one folder wait for each other.
 - A report gives only the worst fault of each kind in each transition. The three speed limits are one kind, whose worst fault is the one that's the most times over its limit. A fault during a picture's hold counts against the transition that led to it.
-- All views share one frame, which fits the pictures. A fault outside it gets part of a ring on the nearest edge, or on the bottom one if it's behind the audience.
+- The fence, the ceiling and the floor are three kinds of fault. The worst of each has the largest printed amount, and ties go to the earliest tick, then the lowest drone.
+- All the audience's views share one frame, which fits the pictures. A fault outside it gets part of a ring on the nearest edge, or on the bottom one if it's behind the audience.

@@ -71,6 +71,9 @@ about 1 GB for a 10-minute transition, and one transition is planned on each cor
 | `ring X Y Z RADIUS COUNT COLOR [TILT]` | A circle that faces the audience, or is level at a tilt of 90. |
 | `ink CHAR COLOR`, `grid X Y Z SPACING`, `row CELLS` | Rows of characters, from the top left corner down. `.` is blank. |
 
+**Acceleration isn't limited.** Drones ease in and out of every move, but nothing checks by how much.
+The example reaches about 1 g, and a fast show can be accepted with many times that.
+
 ## What's proved
 
 These hold for any flight files, whoever wrote them. A flight here is what its file unpacks to, a
