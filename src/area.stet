@@ -1,0 +1,96 @@
+// The patch of sky that a show's permit covers, and how far a point is beyond its boundaries.
+import ./show { max_picture_reach }
+import ./space { Point, meters }
+
+pub const min_corners = 3
+pub const max_corners = 16
+pub const min_height = 100
+
+pub type Height = Int where min_height <= it <= max_picture_reach
+type Reach = Int where -max_picture_reach <= it <= max_picture_reach
+
+pub data Corner { x: Reach, y: Reach }
+
+// Seen from above, the area is to the left of a side.
+pub data Side { from: Corner, to: Corner }
+
+pub fn Side.length_squared(self) -> Int {
+  (@to.x - @from.x) * (@to.x - @from.x) + (@to.y - @from.y) * (@to.y - @from.y)
+}
+
+// Returns how far a point is inside the side's line, times the side's length, which makes it exact.
+pub fn Side.clearance(self, at: Point) -> Int {
+  (@to.x - @from.x) * (at.y - @from.y) - (@to.y - @from.y) * (at.x - @from.x)
+}
+
+// Returns how far a point is outside the side's line, rounded up, or 0 if it isn't.
+fn Side.overshoot(self, at: Point) -> Int {
+  clearance = @clearance(at)
+  if clearance >= 0 { return 0 }
+  Int((i128(clearance) * clearance - 1) / @length_squared()).isqrt() + 1
+}
+
+// The sides of a convex outline, counterclockwise.
+pub type Fence { pub readonly sides: List<Side> }
+
+// Returns none unless the corners go once around a convex outline, with no three in line.
+pub fn Fence.around(corners: [Corner]) -> Fence? {
+  if corners.size < min_corners { return none }
+  if turn_left(corners) { return Fence { sides: join(corners) } }
+  reversed = corners.reversed()
+  if turn_left(reversed) { Fence { sides: join(reversed) } } else { none }
+}
+
+fn join(corners: [Corner]) -> List<Side> {
+  List.filled_by(corners.size, i => Side { from: corners[i], to: corners[(i + 1) % corners.size] })
+}
+
+// Each side is compared with every corner, since a star turns left at each of its own.
+fn turn_left(corners: [Corner]) -> Bool {
+  for index, side in join(corners) {
+    for other, corner in corners {
+      if other == index or other == (index + 1) % corners.size { continue }
+      if side.clearance(Point(corner.x, corner.y, 0)) <= 0 { return false }
+    }
+  }
+
+  true
+}
+
+// Returns how far a point is past the side that it's furthest past, or 0 if it's inside.
+pub fn Fence.overshoot(self, at: Point) -> Int {
+  var furthest = 0
+  for side in @sides { furthest = max(furthest, side.overshoot(at)) }
+  furthest
+}
+
+pub table Boundary | beyond: Str {
+  fence            | "outside the fence"
+  ceiling          | "above the ceiling"
+  floor            | "below the floor"
+}
+
+pub data Breach { boundary: Boundary, amount: Int }
+
+pub fn Breach.words(self) -> Text { "{meters(@amount)} m {@boundary.beyond}" }
+
+pub data Area { fence: Fence? = none, ceiling: Height? = none, floor: Height? = none }
+
+// Returns how far a point is beyond a boundary, or 0 if it keeps it. This makes no exception for a
+// point that's over a pad.
+pub fn Area.excess(self, boundary: Boundary, at: Point) -> Int {
+  match boundary {
+    :fence => if @fence is some(fence) { fence.overshoot(at) } else { 0 }
+    :ceiling => if @ceiling is some(ceiling) { max(at.z - ceiling, 0) } else { 0 }
+    :floor => if @floor is some(floor) { max(floor - at.z, 0) } else { 0 }
+  }
+}
+
+pub fn Area.first_breach(self, at: Point) -> Breach? {
+  for boundary in Boundary.all {
+    amount = @excess(boundary, at)
+    if amount > 0 { return Breach { boundary, amount } }
+  }
+
+  none
+}
