@@ -1,4 +1,6 @@
 // The patch of sky that a show's permit covers, and how far a point is beyond its boundaries.
+import ./area_rules { is_beyond, is_within, keeps }
+import ./formula { place_of }
 import ./show { max_picture_reach }
 import ./space { Point, meters }
 
@@ -25,6 +27,10 @@ pub fn Side.clearance(self, at: Point) -> Int {
 
 // Returns how far a point is outside the side's line, rounded up, or 0 if it isn't.
 fn Side.overshoot(self, at: Point) -> Int {
+  claim result >= 0 and every reach: Int {
+    if reach >= 0 { is_within(place_of(at), self, reach) == (reach >= result) }
+  }
+
   clearance = @clearance(at)
   if clearance >= 0 { return 0 }
   Int((i128(clearance) * clearance - 1) / @length_squared()).isqrt() + 1
@@ -76,9 +82,16 @@ pub fn Breach.words(self) -> Text { "{meters(@amount)} m {@boundary.beyond}" }
 
 pub data Area { fence: Fence? = none, ceiling: Height? = none, floor: Height? = none }
 
+pub fn Area.is_open(self) -> Bool { @fence is none and @ceiling is none and @floor is none }
+
 // Returns how far a point is beyond a boundary, or 0 if it keeps it. This makes no exception for a
 // point that's over a pad.
 pub fn Area.excess(self, boundary: Boundary, at: Point) -> Int {
+  claim result >= 0 and (result == 0) == keeps(place_of(at), self, boundary)
+  claim if result > 0 {
+    is_beyond(place_of(at), self, Breach { boundary, amount: result })
+  }
+
   match boundary {
     :fence => if @fence is some(fence) { fence.overshoot(at) } else { 0 }
     :ceiling => if @ceiling is some(ceiling) { max(at.z - ceiling, 0) } else { 0 }

@@ -1,5 +1,7 @@
 // Decides whether a show is accepted. It sees only the show and the packed flight files, and trusts
 // nothing that the planner says.
+import ./area { Boundary, Breach }
+import ./area_rules { is_over_pad, is_permitted }
 import ./between_ticks { never_collide, safe_flights_never_collide }
 import ./findings { Fault, Finding, blame, note, note_all }
 import ./fleet { Fleet }
@@ -9,11 +11,12 @@ import ./formula { place_at, place_of }
 import ./proximity { Watch }
 import ./rules {
   are_parked, are_parked_for_good, full_pads_hold_all, is_lit_spare, is_safe, is_safe_on,
-  keeps_speed, shows, spares_stay_dark, stay_parked, stays_safe,
+  keeps_area, keeps_speed, never_leave, shows, spares_stay_dark, stay_in_area, stay_parked,
+  stays_safe,
 }
 import ./schedule { Performance, Scene, are_in_order, are_unpacked, follow_show, scene_at }
 import ./show { Limits, Show, Spot }
-import ./space { Point, Vector, dark, ticks_per_second }
+import ./space { Coordinate, Point, Vector, dark, ticks_per_second }
 
 pub data Verdict { performance: Performance, findings: List<Finding> }
 
@@ -25,12 +28,27 @@ spec fn is_held(flights: [Flight], scene: Scene) -> Bool {
 
 // What "ok" in a report promises of a transition, and of the picture that it leads to.
 spec fn keeps_rules(performance: Performance, scene: Scene, limits: Limits) -> Bool {
-  is_flown_safely(performance.flights, scene, limits, scene.end) and looks_right(performance, scene)
+  is_flown_safely(performance.flights, scene, limits, scene.end)
+    and is_flown_in_area(performance, scene, limits, scene.end)
+    and looks_right(performance, scene)
 }
 
 spec fn is_flown_safely(flights: [Flight], scene: Scene, limits: Limits, until: Int) -> Bool {
   every tick in 0..=until {
     if scene.spans(tick) { is_safe_on(flights, limits, tick) }
+  }
+}
+
+spec fn is_flown_in_area(
+  performance: Performance,
+  scene: Scene,
+  limits: Limits,
+  until: Int,
+) -> Bool {
+  every tick in 0..=until {
+    if scene.spans(tick) {
+      keeps_area(performance.flights, limits.area, performance.pads, tick)
+    }
   }
 }
 
@@ -79,6 +97,10 @@ pub fn audit(show: Show, files: [List<u8>]) -> Verdict {
 
   claim if succeeds and result.is_accepted() { is_safe(result.performance.flights, show.limits) }
   claim if succeeds and result.is_accepted() {
+    never_leave(result.performance.flights, show.limits.area, result.performance.pads)
+  }
+
+  claim if succeeds and result.is_accepted() {
     every scene in result.performance.scenes { looks_right(result.performance, scene) }
   }
 
@@ -90,7 +112,9 @@ pub fn audit(show: Show, files: [List<u8>]) -> Verdict {
   }
 
   performance = schedule.load(show, files)
-  findings = check_motion(performance, show.limits) + check_pictures(performance, show.limits)
+  findings = check_motion(performance, show.limits)
+    + check_area(performance, show.limits)
+    + check_pictures(performance, show.limits)
   prove if findings.is_empty() { is_safe(performance.flights, show.limits) } by {
     prove every tick in 0..=performance.last_tick() {
       is_safe_on(performance.flights, show.limits, tick)
@@ -103,6 +127,22 @@ pub fn audit(show: Show, files: [List<u8>]) -> Verdict {
     }
 
     stays_safe(performance.flights, show.limits, performance.last_tick())
+  }
+
+  prove if findings.is_empty() {
+    never_leave(performance.flights, show.limits.area, performance.pads)
+  } by {
+    prove every tick in 0..=performance.last_tick() {
+      keeps_area(performance.flights, show.limits.area, performance.pads, tick)
+    } by {
+      prove keeps_rules(
+        performance,
+        performance.scenes[scene_at(performance.scenes, tick)],
+        show.limits,
+      )
+    }
+
+    stay_in_area(performance.flights, show.limits.area, performance.pads, performance.last_tick())
   }
 
   prove if findings.is_empty() { starts_and_ends_parked(performance) } by {
@@ -196,6 +236,48 @@ fn check_steps(
 fn is_allowed(step: Vector, limits: Limits) -> Bool {
   step.length_squared() * ticks_per_second * ticks_per_second <= limits.speed * limits.speed
     and -limits.descent <= step.z * ticks_per_second <= limits.climb
+}
+
+fn check_area(performance: Performance, limits: Limits) -> List<Finding> {
+  proved require are_in_order(performance.scenes)
+  claim every finding in result { finding.is_real(performance, limits) }
+  claim every index, scene in performance.scenes {
+    blame(result, index) or is_flown_in_area(performance, scene, limits, scene.end)
+  }
+
+  if limits.area.is_open() { return [] }
+  Performance { flights, pads, scenes } = performance
+  columns = Set.of(pads.map(pad => (pad.at.x, pad.at.y)))
+  var findings = List<Finding>(), fleet = Fleet(flights)
+  for tick in 0..scenes[scenes.size - 1].end + 1 {
+    invariant every index, each in scenes {
+      blame(findings, index) or is_flown_in_area(performance, each, limits, tick - 1)
+    }
+
+    fleet.advance_to(tick)
+    faults = area_faults(fleet, limits, columns)
+    note_all(edit findings, scene_at(scenes, tick), tick, faults, limits)
+  }
+
+  findings
+}
+
+// `columns` has each pad's x and y.
+fn area_faults(
+  fleet: Fleet,
+  limits: Limits,
+  columns: Set<(Coordinate, Coordinate)>,
+) -> List<Fault> {
+  var faults = List<Fault>()
+  for drone, at in fleet.positions {
+    for boundary in Boundary.all {
+      amount = limits.area.excess(boundary, at)
+      if amount == 0 or (boundary == :floor and columns.has((at.x, at.y))) { continue }
+      faults.push(:out_of_area(drone, Breach { boundary, amount }))
+    }
+  }
+
+  faults
 }
 
 fn check_pictures(performance: Performance, limits: Limits) -> List<Finding> {

@@ -1,5 +1,6 @@
 // These flights are written by hand, so that the audit is tested apart from the planner.
 import random
+import ./area { Area, Corner, Fence }
 import ./flight { Curve, Fade, Segment }
 import ./flight_file
 import ./proximity { NearMiss }
@@ -225,4 +226,83 @@ test "each scene gets the earliest of its worst faults of each kind, and no othe
   found = faults(flights[0], flights[1])
   expect found.size == worst.size
   for (scene, _), sighting in worst { expect found.has((scene, sighting.tick, sighting.fault)) }
+}
+
+// The slanted side runs through the second pad, and goes 3 across for every 4 up.
+const permit_corners = [(-2000, -5000), (4000, -5000), (-2000, 3000)]
+
+fn faults_in_area(flights: [Flight]) -> List<(Int, Int, Fault)> {
+  fence = Fence.around(permit_corners.map(((x, y)) => Corner { x, y }))
+  limits = Limits { ..still_show.limits, area: Area { fence, ceiling: 300, floor: 100 } }
+  audit(Show { ..still_show, limits }, flights.map(flight_file.pack)).findings
+    .filter(finding => finding.fault is :out_of_area(_, _))
+    .map(finding => (finding.scene, finding.tick, finding.fault))
+}
+
+fn breach(drone: Size, boundary: Boundary, amount: Int) -> Fault {
+  :out_of_area(drone, Breach { boundary, amount })
+}
+
+test "a dark drone that's a millimeter out of the area on one tick is found, in its scene" {
+  (scene, tick) = each((0, 1), (0, 80), (0, 96), (1, 97), (1, 160))
+  (kept, broken, boundary) = each(
+    (Vector(-3, 4, 200), Vector(-2, 4, 200), Boundary.fence),
+    (Vector(0, 0, 300), Vector(0, 0, 301), Boundary.ceiling),
+    (Vector(-1, 0, 100), Vector(-1, 0, 99), Boundary.floor),
+    (Vector(-2000, 0, 99), Vector(-2000, 1, 99), Boundary.floor),
+  )
+
+  first = flight_with(0, [], lit(64, 96))
+  expect faults_in_area([first, flight_with(1, [(tick, kept)], [])]) == []
+  expect faults_in_area([first, flight_with(1, [(tick, broken)], [])])
+    == [(scene, tick, breach(1, boundary, 1))]
+}
+
+// Returns how far a place is beyond each boundary of that area, straight from the rules.
+fn plain_excesses(at: Point) -> List<(Boundary, Int)> {
+  past_slant = (4 * (at.x - 1000) + 3 * (at.y + 1000)).ceil_div(5)
+  is_over_a_pad = at.x.abs() == 1000 and at.y == -1000
+  [
+    (:fence, max(past_slant, max(-2000 - at.x, -5000 - at.y))),
+    (:ceiling, at.z - 300),
+    (:floor, if is_over_a_pad { 0 } else { 100 - at.z }),
+  ]
+}
+
+// Few amounts are possible, so that there are many ties.
+fn straying_flight(edit rng: random.Rng, drone: Size) -> Flight {
+  var moves = List<(Int, Vector)>()
+  for tick in rng.sample([1, 2, 64, 96, 97, 98, 160], rng.below(6)) {
+    x = [-2002, -1000, 0, 1000, 1001, 1002, 1003][rng.below(7)]
+    y = [-1000, -1000, -999, -5002][rng.below(4)]
+    z = [-1, 0, 99, 100, 300, 301, 302][rng.below(7)]
+    moves.push((tick, Point(x, y, z).minus(pads[drone])))
+  }
+
+  flight_with(drone, moves, [])
+}
+
+test "each scene gets its largest breach of each boundary, by the earliest tick and lowest drone" (
+  seed: u32,
+) {
+  var rng = random.new(seed)
+  flights = [straying_flight(edit rng, 0), straying_flight(edit rng, 1)]
+
+  var worst = Map<(Int, Boundary), (Int, Int, Int)>()
+  for tick in 0..=160 {
+    for drone, flight in flights {
+      for (boundary, amount) in plain_excesses(seen_on(flight, tick).at) {
+        if amount <= 0 { continue }
+        rank = (-amount, tick, Int(drone))
+        edit kept = worst.get_or_insert((if tick <= 96 { 0 } else { 1 }, boundary), rank)
+        if rank < kept { kept = rank }
+      }
+    }
+  }
+
+  found = faults_in_area(flights)
+  expect found.size == worst.size
+  for (scene, boundary), (negated, tick, drone) in worst {
+    expect found.has((scene, tick, breach(drone, boundary, -negated)))
+  }
 }

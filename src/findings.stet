@@ -1,4 +1,6 @@
 // What an audit can find wrong. Drones are given by their indexes, which start at 0.
+import ./area { Area, Breach }
+import ./area_rules { is_beyond, is_over_pad, keeps }
 import ./flight { Flight }
 import ./formula { place_at }
 import ./pace { Pace }
@@ -16,6 +18,7 @@ pub type Fault =
   | underground(drone: Size, depth: Int)
   | unfilled(Spot)
   | stray_light(drone: Size)
+  | out_of_area(drone: Size, Breach)
 
 fn Fault.kind(self) -> Int {
   match self {
@@ -24,6 +27,7 @@ fn Fault.kind(self) -> Int {
     :underground(_, _) => 2
     :unfilled(_) => 3
     :stray_light(_) => 4
+    :out_of_area(_, breach) => 5 + Int(breach.boundary)
   }
 }
 
@@ -33,6 +37,7 @@ fn Fault.severity(self, limits: Limits) -> i128 {
     :near_miss(miss) => -miss.distance_squared
     :speeding(_, step) => Pace.worst(step, limits).strain()
     :underground(_, depth) => depth
+    :out_of_area(_, breach) => breach.amount
     :unfilled(_) | :stray_light(_) => 0
   }
 }
@@ -46,6 +51,7 @@ pub spec fn Finding.is_real(self, performance: Performance, limits: Limits) -> B
   scene = scenes.get(@scene) else return false
   scene.spans(@tick)
     and (@fault.is_in_motion(flights, limits, @tick)
+      or @fault.is_trespass(flights, limits.area, pads, @tick)
       or (@tick >= scene.arrival and @fault.is_in_picture(flights, scene.spots, @tick))
       or (@tick == 0 and @fault.is_in_picture(flights, pads, @tick))
       or (@fault is :stray_light(drone)
@@ -71,8 +77,25 @@ pub spec fn Fault.is_in_motion(self, flights: [Flight], limits: Limits, tick: In
     }
     :underground(drone, depth) =>
       drone < flights.size and depth > 0 and place_at(flights[drone], tick).z == -depth
-    :unfilled(_) | :stray_light(_) => false
+    :unfilled(_) | :stray_light(_) | :out_of_area(_, _) => false
   }
+}
+
+// This drone is where the area doesn't let it be on this tick, by exactly this much.
+pub spec fn Fault.is_trespass(
+  self,
+  flights: [Flight],
+  area: Area,
+  pads: [Spot],
+  tick: Int,
+) -> Bool {
+  opaque
+  :out_of_area(drone, breach) = self else return false
+  flight = flights.get(drone) else return false
+  place = place_at(flight, tick)
+  not keeps(place, area, breach.boundary)
+    and is_beyond(place, area, breach)
+    and not (breach.boundary == :floor and is_over_pad(place, pads))
 }
 
 // This point or this drone spoils the picture on this tick.
@@ -84,7 +107,7 @@ pub spec fn Fault.is_in_picture(self, flights: [Flight], spots: [Spot], tick: In
       flight = flights.get(drone) else return false
       not is_dark(flight, tick) and not is_on_any(flight, spots, tick)
     }
-    :near_miss(_) | :speeding(_, _) | :underground(_, _) => false
+    :near_miss(_) | :speeding(_, _) | :underground(_, _) | :out_of_area(_, _) => false
   }
 }
 

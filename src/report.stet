@@ -100,6 +100,8 @@ fn describe(fault: Fault, limits: Limits) -> Text {
     :underground(drone, depth) => "drone {drone + 1} is {meters(depth)} m below the ground"
     :unfilled(spot) => "there's no drone at {place(spot.at)} that shows {spot.color.hex()}"
     :stray_light(drone) => "drone {drone + 1} is lit, but isn't in the picture"
+    :out_of_area(drone, breach) => "drone {drone + 1} is {breach.words()}"
+      + if breach.boundary == :floor { ", away from the pads" } else { "" }
   }
 }
 

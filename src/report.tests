@@ -1,4 +1,5 @@
 import random
+import ./area { Breach }
 import ./findings { Finding }
 import ./helpers { usual_limits }
 import ./proximity { NearMiss }
@@ -20,6 +21,12 @@ test "each fault is worded with the drones' numbers" {
   expect describe(:unfilled(Spot { at: Point(1, 0, 2000), color: dark }), limits)
     == "there's no drone at 0.001 0.000 2.000 that shows #000000"
   expect describe(:stray_light(3), limits) == "drone 4 is lit, but isn't in the picture"
+  expect describe(:out_of_area(3, Breach { boundary: :fence, amount: 3104 }), limits)
+    == "drone 4 is 3.104 m outside the fence"
+  expect describe(:out_of_area(2, Breach { boundary: :ceiling, amount: 750 }), limits)
+    == "drone 3 is 0.750 m above the ceiling"
+  expect describe(:out_of_area(0, Breach { boundary: :floor, amount: 2499 }), limits)
+    == "drone 1 is 2.499 m below the floor, away from the pads"
 }
 
 test "a speed fault is worded by the limit that it's furthest over" (seed: u32) {

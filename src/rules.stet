@@ -1,4 +1,6 @@
 // What an accepted show promises, in terms of the flights' formulas. Only claims use this.
+import ./area { Area }
+import ./area_rules { is_permitted }
 import ./flight { Flight }
 import ./formula {
   Place, Wait, comes_to_rest, duration, fading_time, place_at, place_of, shade_at, shade_of,
@@ -67,6 +69,31 @@ pub proof fn stays_safe(flights: [Flight], limits: Limits, end: Size) {
       } by {
         comes_to_rest(place_of(flight.start), flight.segments, end, wait.ticks)
         comes_to_rest(place_of(flight.start), flight.segments, end, wait.ticks - 1)
+      }
+    }
+  }
+}
+
+pub spec fn keeps_area(flights: [Flight], area: Area, pads: [Spot], tick: Int) -> Bool {
+  opaque
+  every flight in flights { is_permitted(place_at(flight, tick), area, pads) }
+}
+
+// No drone leaves the area on any tick, even after the show has ended.
+pub spec fn never_leave(flights: [Flight], area: Area, pads: [Spot]) -> Bool {
+  opaque
+  every wait: Wait { keeps_area(flights, area, pads, wait.ticks) }
+}
+
+pub proof fn stay_in_area(flights: [Flight], area: Area, pads: [Spot], end: Size) {
+  require every flight in flights { duration(flight.segments) <= end }
+  require every tick in 0..=end { keeps_area(flights, area, pads, tick) }
+  claim never_leave(flights, area, pads)
+
+  prove every wait: Wait { keeps_area(flights, area, pads, wait.ticks) } by {
+    if wait.ticks > end {
+      prove every flight in flights { place_at(flight, wait.ticks) == place_at(flight, end) } by {
+        comes_to_rest(place_of(flight.start), flight.segments, end, wait.ticks)
       }
     }
   }

@@ -1,4 +1,5 @@
 // What a designer asks for.
+import ./area { Area }
 import ./flight { FleetSize, TransitionTicks }
 import ./space { Color, Point, ticks_per_second }
 
@@ -17,7 +18,13 @@ pub type Separation = Int where min_separation <= it <= max_separation
 pub type Speed = Int where min_speed <= it <= max_speed  // in millimeters a second
 pub type HoldTicks = Int where 0 <= it < 1 << 20
 
-pub data Limits { separation: Separation, speed: Speed, climb: Speed, descent: Speed }
+pub data Limits {
+  separation: Separation,
+  speed: Speed,
+  climb: Speed,
+  descent: Speed,
+  area: Area = Area {},
+}
 
 // No drone can cover more than half the separation in a tick.
 pub spec fn Limits.rules_out_slipping_through(self) -> Bool {

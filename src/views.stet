@@ -70,7 +70,8 @@ pub fn Photographer.trails(self, edit fleet: Fleet, scene: Scene, faults: [Findi
 fn site_of(fault: Fault, fleet: Fleet) -> Point {
   match fault {
     :near_miss(miss) => fleet.positions[miss.first]
-    :speeding(drone, _) | :underground(drone, _) | :stray_light(drone) => fleet.positions[drone]
+    :speeding(drone, _) | :underground(drone, _) | :stray_light(drone) | :out_of_area(drone, _) =>
+      fleet.positions[drone]
     :unfilled(spot) => spot.at
   }
 }
