@@ -1,9 +1,11 @@
 // Reads a show from its text, which README.md describes.
+import ./area { Area, Corner, Fence, max_corners, min_corners, min_height }
 import ./drawing { Pen }
 import ./flight { FleetSize, max_drones, max_transition_ticks }
+import ./formation { launch_pads }
 import ./show {
   Limits, Picture, Separation, Show, Speed, Spot, is_picture_name, max_hold_seconds, max_name_size,
-  max_separation, max_speed, min_separation, min_speed,
+  max_picture_reach, max_separation, max_speed, min_separation, min_speed,
 }
 import ./space { Point, meters, ticks_per_second }
 import ./words { Mistake, Words }
@@ -45,6 +47,8 @@ type Header {
   climb: Speed? = none,
   descent: Speed? = none,
   audience: Point? = none,
+  area: Area = Area {},
+  fence_line: Int = 0,
   seen: Set<Text> = Set(),
 }
 
@@ -56,10 +60,24 @@ fn Header.read(edit self, keyword: Str, edit words: Words) {
     "climb" => @climb = words.length(keyword, min_speed, max_speed)
     "descent" => @descent = words.length(keyword, min_speed, max_speed)
     "audience" => @audience = words.point()
+    "fence" => (@area.fence, @fence_line) = (read_fence(edit words), words.line)
+    "ceiling" => @area.ceiling = words.length(keyword, min_height, max_picture_reach)
+    "floor" => @area.floor = words.length(keyword, min_height, max_picture_reach)
     else => fail words.mistake("'{keyword}' isn't a setting")
   }
 
   allow_once(edit @seen, keyword, words)
+}
+
+fn read_fence(edit words: Words) -> Fence {
+  var corners = List<Corner>()
+  while words.has_more() { corners.push(words.corner()) }
+  if not min_corners <= corners.size <= max_corners {
+    fail words.mistake("a fence must have from {min_corners} to {max_corners} corners")
+  }
+
+  Fence.around(corners)
+    else fail words.mistake("a fence must be convex, with no corner twice and no three in line")
 }
 
 fn allow_once(edit seen: Set<Text>, keyword: Str, words: Words) {
@@ -80,7 +98,15 @@ fn Header.to_show(self, words: Words) -> Show {
     fail words.mistake("with this separation, speed can be at most {meters(fastest)}")
   }
 
-  limits = Limits { separation, speed, climb: @climb else speed, descent: @descent else speed }
+  for pad in launch_pads(drones, separation) {
+    if @area.excess(:fence, pad.at) > 0 {
+      message = "the pad at {meters(pad.at.x)} {meters(pad.at.y)} is outside the fence"
+      fail Mistake { line: @fence_line, message }
+    }
+  }
+
+  (climb, descent) = (@climb else speed, @descent else speed)
+  limits = Limits { separation, speed, climb, descent, area: @area }
   Show { drones, limits, audience: @audience, pictures: [] }
 }
 
@@ -122,10 +148,15 @@ fn Draft.read(edit self, keyword: Str, edit words: Words) {
   }
 }
 
-// No plan could fly a picture that has too many points or crowded ones, so those are mistakes.
+// No plan could fly a picture that has too many points, crowded ones or one outside the area, so
+// those are mistakes.
 fn Draft.add(edit self, spot: Spot, words: Words) {
   if @picture.spots.size == @settings.drones {
     fail words.mistake("{@picture.name} has more points than there are drones")
+  }
+
+  if @settings.limits.area.first_breach(spot.at) is some(breach) {
+    fail words.mistake("a point is {breach.words()}")
   }
 
   separation = @settings.limits.separation

@@ -78,3 +78,50 @@ test "a picture that no fleet could fly" {
   expect complaint("{start}point 0 0 7 #ffffff\npoint 0 0 8 #ffffff")
     == "8: a has more points than there are drones"
 }
+
+const dot = "picture a\npoint 0 0 5 #ffffff"
+
+test "an area's settings" {
+  area = parse("{settings}floor 0.1\nceiling 1000\nfence -1000 -9 1000 -9 0 9.5\n{dot}").limits.area
+  corners = [(-1_000_000, -9000), (1_000_000, -9000), (0, 9500)].map(((x, y)) => Corner { x, y })
+  expect area == Area { fence: Fence.around(corners), ceiling: 1_000_000, floor: 100 }
+  expect area.fence is not none and parse("{settings}{dot}").limits.area.is_open()
+}
+
+// Returns a fence whose corners are on a parabola.
+fn fence_with(corners: Int) -> Text {
+  "fence {List.filled_by(corners, x => "{x} {x * x}").join(" ")}"
+}
+
+test "mistakes in an area's settings" {
+  expect complaint(fence_with(each(3, 16))) == "1: the show has no pictures"
+  expect complaint(fence_with(each(0, 2, 17))) == "1: a fence must have from 3 to 16 corners"
+  expect complaint("{fence_with(3)} 7") == "1: y is missing"
+  expect complaint("fence 0 0 1000.001 0 0 9")
+    == "1: x must be from -1000.000 to 1000.000, with at most 3 decimals"
+  expect complaint("\nfence 0 0 9 0 2 2 0 9")
+    == "2: a fence must be convex, with no corner twice and no three in line"
+  expect complaint("{fence_with(3)}\n{fence_with(4)}") == "2: fence is set twice"
+
+  height = each("ceiling", "floor")
+  expect complaint("{height} {each("0.099", "1000.001")}")
+    == "1: {height} must be from 0.100 to 1000.000, with at most 3 decimals"
+  expect complaint("{height} 5\n{height} 5") == "2: {height} is set twice"
+  expect complaint("{settings}{dot}\n{height} 5") == "6: '{height}' can't be used in a picture"
+}
+
+test "a pad outside the fence is a mistake on the fence's line" {
+  // Three drones leave the square's fourth pad unused.
+  expect complaint("\nfence -1 -1 1 -1 -1 1\n{settings}{dot}") == "none"
+  expect complaint("\nfence -1 -1 1 -1 -1 0.999\n{settings}{dot}")
+    == "2: the pad at -1.000 1.000 is outside the fence"
+}
+
+test "every point of a picture has to be in the area, even over a pad" {
+  start = "{settings}fence -5 -5 5 -5 5 5 -5 5\nceiling 9\nfloor 2\npicture a\n"
+  expect complaint("{start}line -5 -5 2  5 5 9  3 #ffffff") == "none"
+  expect complaint("{start}line 0 0 2  5.001 0 2  3 #ffffff")
+    == "8: a point is 0.001 m outside the fence"
+  expect complaint("{start}ring 0 0 7 2.5 3 #ffffff") == "8: a point is 0.500 m above the ceiling"
+  expect complaint("{start}point -1 -1 1.999 #ffffff") == "8: a point is 0.001 m below the floor"
+}

@@ -1,4 +1,5 @@
 // Reads the values on one line of a show file, and checks each one's range.
+import ./area { Corner }
 import ./show { max_picture_reach }
 import ./space { Color, Point, meters }
 
@@ -43,11 +44,15 @@ pub fn Words.length(edit self, what: Str, low: Int, high: Int) -> Int {
   fail @mistake("{what} must be from {meters(low)} to {meters(high)}, with at most 3 decimals")
 }
 
-pub fn Words.point(edit self) -> Point {
+pub fn Words.corner(edit self) -> Corner {
   x = @length("x", -max_picture_reach, max_picture_reach)
   y = @length("y", -max_picture_reach, max_picture_reach)
-  z = @length("z", 0, max_picture_reach)
-  Point(x, y, z)
+  Corner { x, y }
+}
+
+pub fn Words.point(edit self) -> Point {
+  Corner { x, y } = @corner()
+  Point(x, y, @length("z", 0, max_picture_reach))
 }
 
 pub fn Words.color(edit self) -> Color {
