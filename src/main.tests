@@ -286,6 +286,14 @@ fn check_free_flights(area: Str) -> CommandResult {
   run_command("check area.show out")
 }
 
+test "a show that's accepted in an area says how much of it was used" with scenarios {
+  with_tool(() => {
+    stdout = "{pair_report}area: highest 4.000 m, nearest to the fence 1.323 m\n"
+    expect check_free_flights("fence -6 -5 7 -5 7 9 -6 13\nceiling 4") == CommandResult { stdout }
+    expect check_free_flights("ceiling 9").stdout == "{pair_report}area: highest 4.000 m\n"
+  })
+}
+
 fn pair_rejection(outward: Str, back: Str) -> CommandResult {
   stdout = """
     1. launch -> pair: UNSOLVED, flies 3 s from 0 s

@@ -1,9 +1,11 @@
 // Words an audit's verdict for the designer.
+import ./area { Area }
 import ./audit { Verdict }
 import ./findings { Fault, blame }
 import ./flight { max_transition_ticks }
+import ./margins { Margins }
 import ./pace { Pace }
-import ./schedule { Scene }
+import ./schedule { Performance, Scene }
 import ./show { Limits, Show }
 import ./space { Point, Vector, meters, ticks_per_second }
 import ./transition { Summary }
@@ -67,6 +69,18 @@ fn conclusion(show: Show, files: [List<u8>], verdict: Verdict) -> Text {
   last_tick = scenes[scenes.size - 1].end
   "accepted: {show.drones.with_noun("drone", "drones")}, {seconds(last_tick)}, "
     + "{last_tick + 1} ticks checked, largest flight {largest} bytes\n"
+    + area_line(verdict.performance, show.limits.area)
+}
+
+fn area_line(performance: Performance, area: Area) -> Text {
+  if area.is_open() { return "" }
+  margins = Margins.of(performance, area.fence)
+  var line = "area: highest {meters(margins.highest)} m"
+  if margins.nearest_to_fence is some(nearest) {
+    line.add(", nearest to the fence {meters(nearest)} m")
+  }
+
+  line + "\n"
 }
 
 fn seconds(ticks: Int) -> Text { "{F64(100 * ticks / ticks_per_second) / 100.0} s" }
