@@ -99,6 +99,8 @@ pub fn Area.excess(self, boundary: Boundary, at: Point) -> Int {
   }
 }
 
+pub fn Area.holds(self, at: Point) -> Bool { @first_breach(at) is none }
+
 pub fn Area.first_breach(self, at: Point) -> Breach? {
   for boundary in Boundary.all {
     amount = @excess(boundary, at)

@@ -1,10 +1,16 @@
 // Slow and plain checks of routes, which several modules' tests share.
+import ./area { Corner, Fence }
 import ./player { Player }
 import ./route { Route }
 import ./show { Limits }
 import ./space { Point }
 
 pub const usual_limits = Limits { separation: 1000, speed: 6000, climb: 4000, descent: 3000 }
+
+pub fn box_fence(left: Int, front: Int, right: Int, back: Int) -> Fence {
+  corners = [(left, front), (right, front), (right, back), (left, back)]
+  Fence.around(corners.map(((x, y)) => Corner { x, y })) else panic("a box is convex")
+}
 
 pub fn is_spaced(points: [Point], separation: Int) -> Bool {
   for i, a in points {
