@@ -99,6 +99,11 @@ pub fn Area.excess(self, boundary: Boundary, at: Point) -> Int {
   }
 }
 
+// Moves a point straight up to the floor or down to the ceiling, if it's beyond one.
+pub fn Area.nearest_in_height(self, at: Point) -> Point {
+  Point { ..at, z: at.z + @excess(:floor, at) - @excess(:ceiling, at) }
+}
+
 pub fn Area.holds(self, at: Point) -> Bool { @first_breach(at) is none }
 
 pub fn Area.first_breach(self, at: Point) -> Breach? {

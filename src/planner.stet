@@ -40,14 +40,14 @@ fn follow(pad: Size, show: Show, formations: [List<Spot>], transitions: [Transit
 
   var place = pad
   for index, transition in transitions {
-    route = transition.routes[place]
+    legs = transition.legs(place)
     old_color = formations[index][place].color
     place = transition.destinations[place]
     color = formations[index + 1][place].color
 
-    ticks = TransitionTicks(route.beats * ticks_per_beat)
+    ticks = TransitionTicks(legs.sum(leg => leg.beats) * ticks_per_beat)
     flight.transitions.push(ticks)
-    flight.segments.append(route.segments())
+    for leg in legs { flight.segments.append(leg.segments()) }
     flight.fades.append(fades_between(old_color, color, ticks))
     if show.pictures.get(index) is some(picture) and picture.hold > 0 {
       flight.segments.push(Segment.hover(picture.hold))

@@ -164,3 +164,33 @@ test "a slight excess over one speed limit doesn't hide a gross one" {
   expect report_on("drones 1\n{settings}", ["point 200 0 3 #ffffff"], [4])
     .contains("drone 1 flies at 75.017 m/s, and the limit is 16.000")
 }
+
+test "with a floor, drones take off and land vertically" {
+  show = show_file.parse("floor 4\n{three_pictures}")
+  flights = plan(show).flights
+  expect audit(show, flights.map(flight_file.pack)).findings == []
+  for flight in flights {
+    path = played(flight).map(spot => spot.at)
+    first = path.find_where(at => at.z >= 4000) else panic("it takes off")
+    last = path.find_last_where(at => at.z >= 4000) else panic("it takes off")
+    expect path[..first].all(at => Point { ..at, z: 0 } == path[0])
+    expect path[first..last].all(at => at.z >= 4000)
+    expect path[last..].all(at => Point { ..at, z: 0 } == path[path.size - 1] or at.z >= 4000)
+  }
+}
+
+test "the first picture's time includes the climb to the floor" {
+  // The climb takes 3.5 s, and the trip half a second.
+  settings = "drones 1\nseparation 1\nspeed 5\nfloor 10"
+  near_the_floor: List<Text> = ["point 1 0 10 #ffffff"]
+  expect report_on(settings, near_the_floor, [4]).starts_with("1. launch -> any: ok, flies 4 s ")
+
+  hurried = report_on(settings, near_the_floor, [2])
+  expect hurried.starts_with("1. launch -> any: UNSOLVED, flies 2 s ")
+  expect hurried.contains(" climbs at ") and not hurried.contains("below the floor")
+}
+
+test "a floor that takes longer to reach than a transition can is reported" {
+  settings = "drones 1\nseparation 1\nspeed 5\nclimb 1\nfloor 1000"
+  expect report_on(settings, ["point 0 0 1000 #ffffff"], [600]).contains("it may need 1615 s")
+}
