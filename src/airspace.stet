@@ -4,10 +4,11 @@
 // A beat's 16 ticks fill one vector for each axis. Each beat of each path also has a bounding box,
 // and 16 drones' boxes fill a vector too, so most drones are ruled out without reading their paths.
 import masks
+import ./area { Area }
 import ./player { Player }
 import ./route { Route, ticks_per_beat }
 import ./show { Limits, Separation }
-import ./space { max_coordinate, ticks_per_second }
+import ./space { Point, max_coordinate, ticks_per_second }
 
 const group_size = 16
 
@@ -56,6 +57,19 @@ pub fn play(route: Route, limits: Limits, edit path: List<Stretch>) -> Bool {
     and highest_rise * ticks_per_second <= limits.climb
     and -lowest_rise * ticks_per_second <= limits.descent
     and lowest >= 0
+}
+
+// Returns on how many ticks a path is outside the area.
+pub fn ticks_outside(path: [Stretch], area: Area) -> Size {
+  if area.is_open() { return 0 }
+  var outside = 0
+  for [xs, ys, zs] in path {
+    for tick in 0..ticks_per_beat {
+      if not area.holds(Point(xs[tick], ys[tick], zs[tick])) { outside += 1 }
+    }
+  }
+
+  outside
 }
 
 // A drone isn't in anyone's way until it's placed.

@@ -40,6 +40,7 @@ pub fn can_be_flown(routes: [Route], limits: Limits) -> Bool {
     for i, edit player in players {
       player.advance()
       if not is_allowed_step(last[i], player.position(), limits) { return false }
+      if not limits.area.holds(player.position()) { return false }
       last[i] = player.position()
     }
 

@@ -1,10 +1,13 @@
 // Adds delays and detours to routes that come too close, by local search. A drone that crowds
 // another tries small changes first, and keeps whichever leaves it least crowded.
+//
+// Keeping to the area comes before that. Even a straight route can leave it, if it starts or ends
+// on a slanted side of the fence and is rounded outward, and then it gets a detour too.
 import random { Rng }
-import ./airspace { Airspace, Stretch, play }
+import ./airspace { Airspace, Stretch, play, ticks_outside }
 import ./route { Route }
 import ./show { Limits }
-import ./space { Vector }
+import ./space { Point, Vector }
 
 const delays_per_turn = 6
 const detours_per_turn = 26
@@ -23,8 +26,8 @@ type Search {
   path: List<Stretch> = [],  // scratch space
 }
 
-// Returns whether the routes now all keep the separation. They have to be equally long. No new
-// round begins once the drones have had `max_turns` between them.
+// Returns whether the routes now all keep the separation and the area. They have to be equally
+// long. No new round begins once the drones have had `max_turns` between them.
 pub fn untangle(edit routes: [Route], limits: Limits, max_turns: Int) -> Bool {
   require not routes.is_empty()
 
@@ -65,12 +68,14 @@ fn Search.place(edit self, drone: Size, route: Route) {
   @airspace.place(drone, @path)
 }
 
-// Gives one drone its turn, and returns the drones that it then still crowds.
+// Gives one drone its turn, and returns the drones that it then still crowds, and itself if it
+// still leaves the area.
 fn Search.improve(edit self, drone: Size, edit route: Route, round: Int) -> List<Size> {
   var crowded = List<Size>()
   _ = play(route, @limits, edit @path)
   var least = @airspace.crowding(drone, @path, Int.max_value(), edit crowded)
-  if least == 0 { return crowded }
+  var fewest_outside = ticks_outside(@path, @limits.area)
+  if least == 0 and fewest_outside == 0 { return crowded }
 
   for attempt in 0..delays_per_turn + detours_per_turn {
     candidate = if attempt < delays_per_turn {
@@ -80,15 +85,20 @@ fn Search.improve(edit self, drone: Size, edit route: Route, round: Int) -> List
     }
 
     if not play(candidate, @limits, edit @path) { continue }
+    outside = ticks_outside(@path, @limits.area)
+    if outside > fewest_outside { continue }
+
     var met = List<Size>()
-    crowding = @airspace.crowding(drone, @path, least, edit met)
-    if crowding < least {
-      (route, least, crowded) = (candidate, crowding, met)
+    to_beat = if outside < fewest_outside { Int.max_value() } else { least }
+    crowding = @airspace.crowding(drone, @path, to_beat, edit met)
+    if crowding < to_beat {
+      (route, least, fewest_outside, crowded) = (candidate, crowding, outside, met)
       @airspace.place(drone, @path)
-      if least == 0 { break }
+      if least == 0 and outside == 0 { break }
     }
   }
 
+  if fewest_outside > 0 { crowded.push(drone) }
   crowded
 }
 
@@ -112,22 +122,26 @@ fn Search.detoured(edit self, route: Route, first: Route, boldness: Int) -> Rout
   var changed = if @rng.below(4) == 0 { @retimed(route) } else { route }
   which = @rng.below(4)
   if which != 0 {
-    changed.start_aside = @near(first.start_aside, route.start_aside.plus(nudge))
+    changed.start_aside = @near(route.start, first.start_aside, route.start_aside.plus(nudge))
   }
 
   if which != 1 {
-    changed.end_aside = @near(first.end_aside, route.end_aside.plus(nudge))
+    changed.end_aside = @near(route.end, first.end_aside, route.end_aside.plus(nudge))
   }
 
   changed.ramp = @rng.between(route.beats.ceil_div(8), route.beats.ceil_div(2))
   changed
 }
 
-fn Search.near(self, center: Vector, aside: Vector) -> Vector {
+// Limits a step aside from a place, to be near the first route's and between the floor and the
+// ceiling. So where those are close together, detours go sideways.
+fn Search.near(self, place: Point, center: Vector, aside: Vector) -> Vector {
   widest = widest_detour * @limits.separation
-  Vector(
+  limited = Vector(
     aside.x.clamp(center.x - widest, center.x + widest),
     aside.y.clamp(center.y - widest, center.y + widest),
     aside.z.clamp(center.z - widest, center.z + widest),
   )
+
+  @limits.area.nearest_in_height(place.plus(limited)).minus(place)
 }

@@ -1,5 +1,6 @@
-import ./helpers { can_be_flown, usual_limits }
-import ./space { Point, no_offset }
+import ./area { Area, Corner, Fence }
+import ./helpers { box_fence, can_be_flown, usual_limits }
+import ./space { no_offset }
 
 const plenty = 1000
 
@@ -55,4 +56,31 @@ test "the search gives up when its turns run out" {
   var hasty = copy given, patient = copy given
   expect not untangle(edit hasty, usual_limits, 1)
   expect untangle(edit patient, usual_limits, plenty)
+}
+
+test "drones that swap places keep to a flat area, or to one that they're in the corner of" {
+  area = each(
+    Area { ceiling: 5000, floor: 5000 },
+    Area { fence: box_fence(-3000, 0, 3000, 900), ceiling: 5000, floor: 4100 },
+  )
+
+  limits = Limits { ..usual_limits, area }
+  (left, right) = (Point(-3000, 0, 5000), Point(3000, 0, 5000))
+  var routes = [straight(left, right), straight(right, left)]
+  expect untangle(edit routes, limits, plenty) and can_be_flown(routes, limits)
+}
+
+test "the search gives up on drones that could only pass outside the area" {
+  area = Area { fence: box_fence(-3000, 0, 3000, 500), ceiling: 5000, floor: 4500 }
+  (left, right) = (Point(-3000, 0, 5000), Point(3000, 0, 5000))
+  var routes = [straight(left, right), straight(right, left)]
+  expect not untangle(edit routes, Limits { ..usual_limits, area }, plenty)
+}
+
+test "a trip along a slanted fence, which rounding would take outside it, gets a detour" {
+  fence = Fence.around([(0, 0), (9000, 3000), (0, 9000)].map(((x, y)) => Corner { x, y }))
+  limits = Limits { ..usual_limits, area: Area { fence } }
+  var routes = [straight(Point(0, 0, 5000), Point(9000, 3000, 5000))]
+  expect not can_be_flown(routes, limits)
+  expect untangle(edit routes, limits, plenty) and can_be_flown(routes, limits)
 }
