@@ -26,7 +26,7 @@ pub fn Side.clearance(self, at: Point) -> Int {
 }
 
 // Returns how far a point is outside the side's line, rounded up, or 0 if it isn't.
-fn Side.overshoot(self, at: Point) -> Int {
+pub fn Side.overshoot(self, at: Point) -> Int {
   claim result >= 0 and every reach: Int {
     if reach >= 0 { is_within(place_of(at), self, reach) == (reach >= result) }
   }

@@ -11,7 +11,8 @@ import ./auction
 import ./flight { TransitionTicks, max_transition_ticks }
 import ./route { Route, beats_needed, beats_per_second, ticks_per_beat }
 import ./show { Limits }
-import ./space { Bounds, Point, Vector, no_offset }
+import ./space { Point, Vector, no_offset }
+import ./swelling { swell }
 import ./untangle { untangle }
 
 const max_beats = max_transition_ticks / ticks_per_beat
@@ -137,8 +138,8 @@ fn Outline.new(origins: [Point], goals: [Point], limits: Limits, swelling: Int) 
   lift = if vertical == no_offset { 0 } else { beats_needed(vertical, limits) }
 
   spacing = limits.separation * swelling / 100
-  start_asides = swell(starts, spacing)
-  end_asides = swell(ends, spacing)
+  start_asides = swell(starts, spacing, limits.area)
+  end_asides = swell(ends, spacing, limits.area)
 
   var trip = 1, ramp = min_ramp_beats
   for i, start in starts {
@@ -174,18 +175,4 @@ fn Outline.routes(self, all_beats: Int) -> List<Route> {
     start_aside: @start_asides[i],
     end_aside: @end_asides[i],
   })
-}
-
-// Returns how far each place has to move for the formation to have this spacing. It swells from the
-// middle of its base, so nothing moves down.
-fn swell(places: [Point], spacing: Int) -> List<Vector> {
-  var closest = spacing * spacing
-  for index, place in places {
-    for other in places[..index] { closest = min(closest, place.distance_squared(other)) }
-  }
-
-  present = closest.isqrt()
-  bounds = Bounds.of(places)
-  base = Point { ..bounds.center(), z: bounds.low.z }
-  places.map(place => place.minus(base).scaled(spacing - present, present))
 }

@@ -1,5 +1,6 @@
 import random
-import ./helpers { can_be_flown, usual_limits }
+import ./area { Area }
+import ./helpers { box_fence, can_be_flown, usual_limits }
 
 // Returns a block of places, with x changing fastest and then y.
 fn block(width: Int, depth: Int, height: Int, spacing: Int) -> List<Point> {
@@ -38,6 +39,16 @@ test "solid blocks with no room at all swell" {
   transition = plan(starts, ends, usual_limits, none)
   expect_solved(transition, starts, ends)
   expect transition.summary.swells
+}
+
+test "solid blocks swell even when they touch the fence and the ceiling" {
+  set_time_limit(120s)
+  area = Area { fence: box_fence(0, 0, 20_000, 20_000), ceiling: 8000 }
+  limits = Limits { ..usual_limits, area }
+  starts = block(3, 4, 4, 1000).map(place => place.plus(Vector(0, 0, 5000)))
+  ends = block(8, 3, 2, 1000).map(place => place.plus(Vector(0, 0, 7000)))
+  transition = plan(starts, ends, limits, none)
+  expect transition.summary.swells and can_be_flown(transition.routes, limits)
 }
 
 test "too little time gives routes that can't be flown, and a time that's enough" {
