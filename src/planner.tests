@@ -125,14 +125,21 @@ fn report_on(settings: Str, drawings: [Text], seconds: [Int]) -> Text {
   report.write(show, files, audit(show, files), planned.summaries)
 }
 
-test "a drawn show is accepted once it has the times that its report advised" (seed: u32) {
-  set_time_limit(120s)
+// Plans a drawn show in a hurry, and then with the times that its report advised.
+fn expect_advice_works(seed: u32, has_area: Bool) {
   var rng = random.new(seed)
   drones = rng.between(2, 9)
   separation = [100, 1500, 10_000][rng.below(3)]
   var settings = "drones {drones}\nseparation {meters(separation)}"
   for limit in ["speed", "climb", "descent"] {
     settings.add("\n{limit} {meters(rng.between(2 * separation, 7 * separation))}")
+  }
+
+  // The drawings all fit this area, but the spares' wall often doesn't fit.
+  if has_area {
+    corners = [-6, -5, 14, -6, 13, 5, -7, 4].map(units => meters(units * separation))
+    settings.add("\nfence {corners.join(" ")}\nceiling {meters(13 * separation)}")
+    if rng.below(2) == 0 { settings.add("\nfloor {meters(separation)}") }
   }
 
   drawings = List.filled_by(
@@ -154,6 +161,16 @@ test "a drawn show is accepted once it has the times that its report advised" (s
 
   expect advised == hurried.count("UNSOLVED")
   expect report_on(settings, drawings, seconds).contains("\naccepted: ")
+}
+
+test "a drawn show is accepted once it has the times that its report advised" (seed: u32) {
+  set_time_limit(120s)
+  expect_advice_works(seed, has_area: false)
+}
+
+test "so is one that has an area with some room in it" (seed: u32) {
+  set_time_limit(120s)
+  expect_advice_works(seed, has_area: true)
 }
 
 test "a slight excess over one speed limit doesn't hide a gross one" {

@@ -98,11 +98,12 @@ fn changes(summary: Summary) -> Text {
 }
 
 fn advice(summary: Summary) -> Text {
+  sure_seconds = summary.sure_seconds else return "the area may be too tight"
   longest = max_transition_ticks / ticks_per_second
-  if summary.sure_seconds <= longest {
-    "fly {summary.sure_seconds} would be enough"
+  if sure_seconds <= longest {
+    "fly {sure_seconds} would be enough"
   } else {
-    "it may need {summary.sure_seconds} s, and a transition can take at most {longest} s"
+    "it may need {sure_seconds} s, and a transition can take at most {longest} s"
   }
 }
 

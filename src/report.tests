@@ -42,6 +42,11 @@ test "a speed fault is worded by the limit that it's furthest over" (seed: u32) 
   expect -descent * actual <= step.z * 32 * limit <= climb * actual
 }
 
+test "an area that leaves no time to promise is blamed" {
+  summary = Summary { delayed: 0, detoured: 0, swells: false, sure_seconds: none }
+  expect advice(summary) == "the area may be too tight"
+}
+
 test "each unsolved transition has all its faults, and advice that a show can follow" {
   scenes = [
     Scene { name: "sun", departure: 0, arrival: 64, end: 96, spots: [] },

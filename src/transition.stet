@@ -33,16 +33,19 @@ const hasty_turns_per_drone = 3
 const last_turns_per_drone = 20
 const extra_turns = 300
 
+// In an area, a transition that's still unsolved is tried again at these multiples of its time.
+const slowdowns = [2, 4]
+
 // What the planner did, for the designer. It's no evidence that the routes are safe.
 pub data Summary {
   delayed: Int,
   detoured: Int,
   swells: Bool,
-  sure_seconds: Int,  // This long is enough to solve the transition.
+  sure_seconds: Int?,  // If it's unsolved, this long is enough. A tight area may leave none.
 }
 
 // Each route starts at the place with the same index, and ends at the one that `destinations`
-// gives. Where there's a floor, that's by way of a vertical leg before it or after it.
+// gives. But a climb from the pads may come before it, and a descent or a wait may come after it.
 pub data Transition {
   destinations: List<Size>,
   before: List<Route>,
@@ -60,32 +63,93 @@ pub fn Transition.legs(self, place: Size) -> List<Route> {
   legs
 }
 
-// If no way fits in the time, this returns the last one that it tried, for the audit to refuse.
+// If no way fits in the time, this returns one that it tried, for the audit to refuse.
 pub fn plan(starts: [Point], ends: [Point], limits: Limits, fly: TransitionTicks?) -> Transition {
   destinations = auction.assign(starts, ends)
   matched = destinations.map(index => ends[index])
-  sure_beats = Outline(starts, matched, limits, sure_swelling).beats()
+  outlines = swellings.map(swelling => Outline(starts, matched, limits, swelling))
+  given = fly.map(ticks => ticks / ticks_per_beat)
 
-  most_beats = (fly else max_transition_ticks) / ticks_per_beat
-  var outlines = List<Outline>()
-  for swelling in swellings {
-    outline = Outline(starts, matched, limits, swelling)
-    if swelling == no_swelling or outline.beats() <= most_beats { outlines.push(outline) }
+  var chosen = attempt(outlines, limits, given)
+  var sure_beats: Int? = outlines[outlines.size - 1].beats()
+
+  // In an area even full swelling may not do, so the only time to promise is one that has worked.
+  // It's found in the same way whatever `fly` is, and used whenever `fly` is at least that long.
+  if not limits.area.is_open() and not chosen.is_solved {
+    if find_way(outlines, limits, given) is some(way) {
+      sure_beats = way.beats
+      if way.beats <= (given else max_beats) { chosen = way }
+    } else if outlines[outlines.size - 1].beats() <= max_beats {
+      sure_beats = none
+    }
   }
 
-  var routes = List<Route>(), untouched = List<Route>(), swells = false, beats = 0
+  routes = chosen.routes
+  climb = if starts[0] == routes[0].start { 0 } else { chosen.beats - routes[0].beats }
+  rest = (given else chosen.beats) - climb - routes[0].beats
+  Transition {
+    destinations,
+    before: in_step(starts, routes.map(route => route.start), climb),
+    routes,
+    after: in_step(routes.map(route => route.end), matched, rest),
+    summary: chosen.summary(sure_beats),
+  }
+}
+
+type Attempt {
+  beats: Int,  // This includes any lift, which the routes leave out.
+  routes: List<Route>,
+  untouched: List<Route>,  // the routes before any delay or detour
+  swells: Bool,
+  is_solved: Bool,
+}
+
+// Tries each outline that fits in the time, and returns the first that's clear, or else the last.
+// If no time is given, each takes its own.
+fn attempt(outlines: [Outline], limits: Limits, given: Int?) -> Attempt {
+  last = outlines.find_last_where(outline => outline.beats() <= (given else max_beats)) else 0
   for index, outline in outlines {
-    swells = outline.lead + outline.tail > 0
-    beats = if fly is none { outline.relaxed_beats() } else { most_beats }
+    if index > 0 and outline.beats() > (given else max_beats) { continue }
+    beats = given else outline.relaxed_beats()
     untouched = outline.routes(beats)
-    routes = untouched
-    turns = if index == outlines.size - 1 { last_turns_per_drone } else { hasty_turns_per_drone }
-    if untangle(edit routes, limits, turns * routes.size + extra_turns) { break }
+    var routes = copy untouched
+    turns = if index == last { last_turns_per_drone } else { hasty_turns_per_drone }
+    is_clear = untangle(edit routes, limits, turns * routes.size + extra_turns)
+    if is_clear or index == last {
+      is_solved = is_clear and beats >= outline.fewest_beats()
+      return Attempt {
+        beats,
+        routes,
+        untouched,
+        swells: outline.lead + outline.tail > 0,
+        is_solved,
+      }
+    }
   }
 
+  panic("the last outline returns")
+}
+
+// Looks for a solution at the planner's own pace, and then at slower ones, which leave more room
+// for delays and detours. `failed` is a time that has been tried already.
+fn find_way(outlines: [Outline], limits: Limits, failed: Int?) -> Attempt? {
+  if outlines[0].fewest_beats() > max_beats { return none }
+  usual = outlines[outlines.size - 1].relaxed_beats()
+  var times: List<Int?> = [none]
+  for slowdown in slowdowns { times.push_unique(min(slowdown * usual, max_beats)) }
+  for time in times {
+    if time == failed { continue }
+    way = attempt(outlines, limits, time)
+    if way.is_solved { return way }
+  }
+
+  none
+}
+
+fn Attempt.summary(self, sure_beats: Int?) -> Summary {
   var delayed = 0, detoured = 0
-  for index, route in routes {
-    first = untouched[index]
+  for index, route in @routes {
+    first = @untouched[index]
     if route.start_aside != first.start_aside or route.end_aside != first.end_aside {
       detoured += 1
     } else if route != first {
@@ -93,17 +157,8 @@ pub fn plan(starts: [Point], ends: [Point], limits: Limits, fly: TransitionTicks
     }
   }
 
-  summary = Summary {
-    delayed,
-    detoured,
-    swells,
-    sure_seconds: sure_beats.ceil_div(beats_per_second),
-  }
-
-  climb = if starts[0] == routes[0].start { 0 } else { beats - routes[0].beats }
-  before = in_step(starts, routes.map(route => route.start), climb)
-  after = in_step(routes.map(route => route.end), matched, beats - climb - routes[0].beats)
-  Transition { destinations, before, routes, after, summary }
+  sure_seconds = sure_beats.map(beats => beats.ceil_div(beats_per_second))
+  Summary { delayed, detoured, swells: @swells, sure_seconds }
 }
 
 // Returns straight routes, or none at all if they're to take no time.
@@ -153,6 +208,8 @@ fn Outline.new(origins: [Point], goals: [Point], limits: Limits, swelling: Int) 
   tail = if end_asides.all(aside => aside == no_offset) { 0 } else { ramp }
   Outline { starts, ends, start_asides, end_asides, lift, lead, trip, tail }
 }
+
+fn Outline.fewest_beats(self) -> Int { @lift + @lead + @trip + @tail }
 
 fn Outline.beats(self) -> Int { @lift + @lead + max(@trip, min_trip_beats) + @tail }
 

@@ -18,6 +18,10 @@ fn expect_solved(transition: Transition, starts: [Point], ends: [Point]) {
   }
 }
 
+fn advised_ticks(transition: Transition) -> Int {
+  32 * (transition.summary.sure_seconds else panic("it has advice"))
+}
+
 test "roomy formations need no delay or detour" {
   (starts, ends) = (block(6, 4, 1, 1500), block(3, 1, 8, 1500))
   transition = plan(starts, ends, usual_limits, none)
@@ -55,7 +59,7 @@ test "too little time gives routes that can't be flown, and a time that's enough
   (starts, ends) = (block(12, 1, 1, 1000), block(1, 1, 12, 1000))
   hurried = plan(starts, ends, usual_limits, 2 * 32)
   expect not can_be_flown(hurried.routes, usual_limits)
-  expect_solved(plan(starts, ends, usual_limits, hurried.summary.sure_seconds * 32), starts, ends)
+  expect_solved(plan(starts, ends, usual_limits, advised_ticks(hurried)), starts, ends)
 }
 
 // Every point is exactly a separation from its neighbors, or further.
@@ -81,10 +85,38 @@ test "the advised time has room for full swelling, so it needs no luck in the se
   hurried = plan(starts, ends, limits, 2 * 32)
   matched = hurried.destinations.map(index => ends[index])
   outline = Outline(starts, matched, limits, sure_swelling)
-  expect outline.beats() * ticks_per_beat <= hurried.summary.sure_seconds * 32
+  expect outline.beats() * ticks_per_beat <= advised_ticks(hurried)
 }
 
 test "a lone drone that stays put" {
   here = [Point(0, 0, 0)]
   expect plan(here, here, usual_limits, none).routes[0].segments() == [:hover(64)]
+}
+
+test "a time that has worked in an area is enough, and so is any longer one" (seed: u32) {
+  set_time_limit(120s)
+  var rng = random.new(seed)
+  slack = 500 * rng.below(3)
+  area = Area { fence: box_fence(0, 0, 2000 + slack, 2000), ceiling: 3000 + slack }
+  limits = Limits { ..usual_limits, speed: 1500, area }
+  starts = rng.sample(block(3, 3, 2, 1000), 6)
+  ends = rng.sample(block(3, 2, 4, 1000), 6)
+  hurried = plan(starts, ends, limits, 2 * 32)
+  if can_be_flown(hurried.routes, limits) { return }
+
+  advised = hurried.summary.sure_seconds else return
+  seconds = advised + rng.below(3)
+  patient = plan(starts, ends, limits, seconds * 32)
+  expect advised > 2 and can_be_flown(patient.routes, limits)
+  expect patient.legs(0).sum(leg => leg.beats) == 2 * seconds
+}
+
+// The two drones are at opposite corners of a square, and there's no room to swing around each
+// other.
+test "no time is promised where the area has no room" {
+  area = Area { fence: box_fence(0, 0, 800, 800), ceiling: 5000, floor: 5000 }
+  limits = Limits { ..usual_limits, area }
+  starts = [Point(0, 0, 5000), Point(800, 800, 5000)]
+  ends = [Point(800, 0, 5000), Point(0, 800, 5000)]
+  expect plan(starts, ends, limits, each(none, 2 * 32, 20 * 32)).summary.sure_seconds is none
 }
