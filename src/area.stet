@@ -63,6 +63,12 @@ fn turn_left(corners: [Corner]) -> Bool {
   true
 }
 
+// Returns the average of the corners, on the ground.
+pub fn Fence.middle(self) -> Point {
+  count = @sides.size
+  Point(@sides.sum(side => side.from.x) / count, @sides.sum(side => side.from.y) / count, 0)
+}
+
 // Returns how far a point is past the side that it's furthest past, or 0 if it's inside.
 pub fn Fence.overshoot(self, at: Point) -> Int {
   var furthest = 0

@@ -211,3 +211,22 @@ test "a floor that takes longer to reach than a transition can is reported" {
   settings = "drones 1\nseparation 1\nspeed 5\nclimb 1\nfloor 1000"
   expect report_on(settings, ["point 0 0 1000 #ffffff"], [600]).contains("it may need 1615 s")
 }
+
+test "a picture can have points on the corners and the sides of a sharp fence" {
+  (a, b, c) = each(
+    ((14, 15), (-30, -26), (29, 13)),
+    ((-9, 14), (4, -28), (3, 0)),
+    ((92, -63), (-75, 68), (1, -11)),
+  )
+
+  var text = "drones 4\nseparation 1\nspeed 8\nfence {a.0} {a.1} {b.0} {b.1} {c.0} {c.1}\n"
+  text.add("picture corners\n")
+  for (x, y) in [a, b, c] { text.add("point {x} {y} 5 #ffffff\n") }
+  text.add("picture sides\n")
+  for (from, to) in [(a, b), (b, c), (c, a)] {
+    text.add("point {meters(500 * (from.0 + to.0))} {meters(500 * (from.1 + to.1))} 7 #ffffff\n")
+  }
+
+  show = show_file.parse(text)
+  expect audit(show, plan(show).flights.map(flight_file.pack)).findings == []
+}

@@ -18,6 +18,8 @@ const patience = 10
 // A detour strays at most this many separations from the first route, along each axis.
 const widest_detour = 6
 
+const slowest_step_in = 4  // in beats
+
 type Search {
   limits: Limits,
   first_routes: List<Route>,
@@ -80,6 +82,8 @@ fn Search.improve(edit self, drone: Size, edit route: Route, round: Int) -> List
   for attempt in 0..delays_per_turn + detours_per_turn {
     candidate = if attempt < delays_per_turn {
       @retimed(route)
+    } else if fewest_outside > 0 and attempt % 2 == 0 and @limits.area.fence is some(fence) {
+      @stepped_in(route, @first_routes[drone], fence.middle())
     } else {
       @detoured(route, @first_routes[drone], attempt - delays_per_turn + 4 * round)
     }
@@ -131,6 +135,28 @@ fn Search.detoured(edit self, route: Route, first: Route, boldness: Int) -> Rout
 
   changed.ramp = @rng.between(route.beats.ceil_div(8), route.beats.ceil_div(2))
   changed
+}
+
+// Moves the main trip toward the middle of the fence, at one end or both. In a sharp corner, hardly
+// any other direction is inside, and a slow start would linger where rounding can cross a side.
+fn Search.stepped_in(edit self, route: Route, first: Route, middle: Point) -> Route {
+  reach = @rng.between(1, @limits.separation)
+  var changed = Route { ..route, ramp: @rng.between(1, min(slowest_step_in, route.beats)) }
+  which = @rng.below(3)
+  if which != 0 {
+    changed.start_aside = first.start_aside.plus(level_step(route.start, middle, reach))
+  }
+
+  if which != 1 {
+    changed.end_aside = first.end_aside.plus(level_step(route.end, middle, reach))
+  }
+
+  changed
+}
+
+fn level_step(from: Point, toward: Point, length: Int) -> Vector {
+  way = Vector { ..toward.minus(from), z: 0 }
+  way.scaled(length, way.length_squared().isqrt() + 1)
 }
 
 // Limits a step aside from a place, to be near the first route's and between the floor and the
