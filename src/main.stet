@@ -15,6 +15,7 @@ import ./report
 import ./schedule { Misfit }
 import ./show { Show }
 import ./show_file
+import ./site_view
 import ./space { meters }
 import ./views { Photographer, Width }
 import ./words { Mistake }
@@ -162,6 +163,10 @@ fn save_views(folder: Path, show: Show, verdict: Verdict, options: ViewOptions) 
     if index < show.pictures.size {
       output.save_view(folder, :picture, index, scene.name, photographer.picture(fleet))
     }
+  }
+
+  if not show.limits.area.is_open() {
+    output.save_site(folder, site_view.draw(verdict, show.limits, options.width))
   }
 
   if options.film {

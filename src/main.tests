@@ -341,3 +341,18 @@ test "a fence that's crossed, or that leaves out a point or a pad, is refused" w
     expect run_command("plan a.show out") == refusal("a.show:{complaint}")
   })
 }
+
+test "a show with an area gets a site view, accepted or not, and any later plan clears it"
+    with scenarios {
+  area = each("fence -9 -9 9 -9 0 9", "ceiling 30", "floor 2")
+  (show, exit_code) = each(("duet.show", 0), ("hurried.show", 1))
+  with_tool(() => {
+    write_file("area.show", "{area}\n{read_file(show) else panic("it's there")}")
+    expect run_command("plan area.show out --width 32").exit_code == exit_code
+    view = read_file_bytes("out/views/site.png") else panic("there's no site view")
+    expect view[1..4] == "PNG".bytes and view.be32(16) == 32 and view.be32(20) == 18
+
+    expect run_command("plan duet.show out --width 16").exit_code == 0
+    expect read_file_bytes("out/views/site.png") is none
+  })
+}

@@ -12,6 +12,8 @@ pub fn report_path(folder: Path) -> Path { "{folder}/report.txt" }
 
 pub fn film_path(folder: Path) -> Path { "{folder}/views/film.png" }
 
+fn site_path(folder: Path) -> Path { "{folder}/views/site.png" }
+
 pub fn flight_path(folder: Path, drone: Int) -> Path {
   "{folder}/flights/drone-{drone.zero_pad(drone_digits)}{flight_suffix}"
 }
@@ -49,6 +51,7 @@ fn names_in(folder: Path) -> List<Text> {
 pub fn clear(folder: Path) {
   io.remove(report_path(folder))
   io.remove(film_path(folder), durable: false)
+  io.remove(site_path(folder), durable: false)
   for name in names_in("{folder}/flights") {
     if is_flight(name) { io.remove("{folder}/flights/{name}", durable: false) }
   }
@@ -62,6 +65,11 @@ pub fn save_view(folder: Path, view: View, scene: Size, name: Str, image: Image)
   io.make_folders("{folder}/views")
   file_name = "{view.name}-{(scene + 1).zero_pad(scene_digits)}-{name}.png"
   io.save("{folder}/views/{file_name}", png.encode(image), durable: false)
+}
+
+pub fn save_site(folder: Path, image: Image) {
+  io.make_folders("{folder}/views")
+  io.save(site_path(folder), png.encode(image), durable: false)
 }
 
 pub fn save_flights(folder: Path, files: [List<u8>]) {

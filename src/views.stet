@@ -67,7 +67,7 @@ pub fn Photographer.trails(self, edit fleet: Fleet, scene: Scene, faults: [Findi
   canvas.develop()
 }
 
-fn site_of(fault: Fault, fleet: Fleet) -> Point {
+pub fn site_of(fault: Fault, fleet: Fleet) -> Point {
   match fault {
     :near_miss(miss) => fleet.positions[miss.first]
     :speeding(drone, _) | :underground(drone, _) | :stray_light(drone) | :out_of_area(drone, _) =>
