@@ -1,5 +1,8 @@
 // The patch of sky that a show's permit covers, and how far a point is beyond its boundaries.
-import ./area_rules { is_beyond, is_within, keeps }
+import ./area_rules {
+  are_joined, further_is_within, go_around, is_beyond, is_inside, is_within, keeps, leftward,
+  span_squared,
+}
 import ./formula { place_of }
 import ./show { max_picture_reach }
 import ./space { Point, meters }
@@ -27,36 +30,55 @@ pub fn Side.clearance(self, at: Point) -> Int {
 
 // Returns how far a point is outside the side's line, rounded up, or 0 if it isn't.
 pub fn Side.overshoot(self, at: Point) -> Int {
-  claim result >= 0 and every reach: Int {
-    if reach >= 0 { is_within(place_of(at), self, reach) == (reach >= result) }
-  }
+  claim result >= 0 and (result == 0) == (leftward(place_of(at), self) >= 0)
+  claim is_within(place_of(at), self, result)
+  claim if result > 0 { not is_within(place_of(at), self, result - 1) }
 
   clearance = @clearance(at)
+  prove clearance == leftward(place_of(at), self) and @length_squared() == span_squared(self)
   if clearance >= 0 { return 0 }
-  Int((i128(clearance) * clearance - 1) / @length_squared()).isqrt() + 1
+  root_rounded_up(i128(clearance) * clearance, @length_squared())
+}
+
+// Returns the square root of a fraction.
+fn root_rounded_up(numerator: i128, denominator: Int) -> Int {
+  require numerator > 0, denominator > 0
+  claim result > 0
+  claim (result - 1) * (result - 1) * denominator < numerator <= result * result * denominator
+
+  Int((numerator - 1) / denominator).isqrt() + 1
 }
 
 // The sides of a convex outline, counterclockwise.
 pub type Fence { pub readonly sides: List<Side> }
+  claim @sides.size >= min_corners and go_around(@sides)
 
 // Returns none unless the corners go once around a convex outline, with no three in line.
 pub fn Fence.around(corners: [Corner]) -> Fence? {
+  claim if result is some(fence) {
+    are_joined(corners, fence.sides) or are_joined(corners.reversed(), fence.sides)
+  }
+
   if corners.size < min_corners { return none }
-  if turn_left(corners) { return Fence { sides: join(corners) } }
-  reversed = corners.reversed()
-  if turn_left(reversed) { Fence { sides: join(reversed) } } else { none }
+  (forward, backward) = (join(corners), join(corners.reversed()))
+  if turn_left(forward) { return Fence { sides: forward } }
+  if turn_left(backward) { Fence { sides: backward } } else { none }
 }
 
 fn join(corners: [Corner]) -> List<Side> {
+  claim are_joined(corners, result)
+
   List.filled_by(corners.size, i => Side { from: corners[i], to: corners[(i + 1) % corners.size] })
 }
 
 // Each side is compared with every corner, since a star turns left at each of its own.
-fn turn_left(corners: [Corner]) -> Bool {
-  for index, side in join(corners) {
-    for other, corner in corners {
-      if other == index or other == (index + 1) % corners.size { continue }
-      if side.clearance(Point(corner.x, corner.y, 0)) <= 0 { return false }
+fn turn_left(sides: [Side]) -> Bool {
+  claim result == go_around(sides)
+
+  for index, side in sides {
+    for other, Side { from, .. } in sides {
+      if other == index or other == (index + 1) % sides.size { continue }
+      if side.clearance(Point(from.x, from.y, 0)) <= 0 { return false }
     }
   }
 
@@ -71,8 +93,25 @@ pub fn Fence.middle(self) -> Point {
 
 // Returns how far a point is past the side that it's furthest past, or 0 if it's inside.
 pub fn Fence.overshoot(self, at: Point) -> Int {
+  claim result >= 0 and (result == 0) == is_inside(place_of(at), self)
+  claim every side in @sides { is_within(place_of(at), side, result) }
+  claim result == 0 or any side in @sides { not is_within(place_of(at), side, result - 1) }
+
   var furthest = 0
-  for side in @sides { furthest = max(furthest, side.overshoot(at)) }
+  for index, side in @sides {
+    invariant every done in @sides[..index] { is_within(place_of(at), done, furthest) }
+
+    overshoot = side.overshoot(at)
+    prove every done in @sides[..index + 1] {
+      is_within(place_of(at), done, max(furthest, overshoot))
+    } by {
+      further_is_within(place_of(at), done, furthest, max(furthest, overshoot))
+      further_is_within(place_of(at), done, overshoot, max(furthest, overshoot))
+    }
+
+    furthest = max(furthest, overshoot)
+  }
+
   furthest
 }
 

@@ -1,5 +1,5 @@
 // What it means for a place to be in a flight area, or out of it. Only claims use this.
-import ./area { Area, Boundary, Breach, Fence, Side }
+import ./area { Area, Boundary, Breach, Corner, Fence, Side }
 import ./formula { Place }
 import ./show { Spot }
 
@@ -14,6 +14,24 @@ pub spec fn span_squared(side: Side) -> Int {
   (from.x - to.x) * (from.x - to.x) + (from.y - to.y) * (from.y - to.y)
 }
 
+// A side runs from each corner to the next, and from the last to the first.
+pub spec fn are_joined(corners: [Corner], sides: [Side]) -> Bool {
+  sides.size == corners.size and every index, side in sides {
+    side.from == corners[index] and side.to == corners[(index + 1) % corners.size]
+  }
+}
+
+// Each side has every corner but its own two strictly on its left, so that's where the inside is.
+pub spec fn go_around(sides: [Side]) -> Bool {
+  every index, side in sides {
+    every other, next in sides {
+      other == index
+        or other == (index + 1) % sides.size
+        or leftward(Place { x: next.from.x, y: next.from.y, z: 0 }, side) > 0
+    }
+  }
+}
+
 pub spec fn is_inside(place: Place, fence: Fence) -> Bool {
   every side in fence.sides { leftward(place, side) >= 0 }
 }
@@ -23,6 +41,13 @@ pub spec fn is_within(place: Place, side: Side, reach: Int) -> Bool {
   opaque
   leftward(place, side) >= 0
     or leftward(place, side) * leftward(place, side) <= reach * reach * span_squared(side)
+}
+
+pub proof fn further_is_within(place: Place, side: Side, near: Int, far: Int) {
+  require 0 <= near <= far
+  claim if is_within(place, side, near) { is_within(place, side, far) }
+
+  prove near * near * span_squared(side) <= far * far * span_squared(side)
 }
 
 pub spec fn keeps(place: Place, area: Area, boundary: Boundary) -> Bool {

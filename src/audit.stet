@@ -1,6 +1,6 @@
 // Decides whether a show is accepted. It sees only the show and the packed flight files, and trusts
 // nothing that the planner says.
-import ./area { Boundary, Breach }
+import ./area { Area, Boundary, Breach }
 import ./area_rules { is_over_pad, is_permitted }
 import ./between_ticks { never_collide, safe_flights_never_collide }
 import ./findings { Fault, Finding, blame, note, note_all }
@@ -246,8 +246,8 @@ fn check_area(performance: Performance, limits: Limits) -> List<Finding> {
   }
 
   if limits.area.is_open() { return [] }
-  Performance { flights, pads, scenes } = performance
-  columns = Set.of(pads.map(pad => (pad.at.x, pad.at.y)))
+  Performance { flights, scenes, .. } = performance
+  pads = Pads(performance.pads)
   var findings = List<Finding>(), fleet = Fleet(flights)
   for tick in 0..scenes[scenes.size - 1].end + 1 {
     invariant every index, each in scenes {
@@ -255,24 +255,41 @@ fn check_area(performance: Performance, limits: Limits) -> List<Finding> {
     }
 
     fleet.advance_to(tick)
-    faults = area_faults(fleet, limits, columns)
+    faults = area_faults(fleet, limits.area, pads)
     note_all(edit findings, scene_at(scenes, tick), tick, faults, limits)
   }
 
   findings
 }
 
-// `columns` has each pad's x and y.
-fn area_faults(
-  fleet: Fleet,
-  limits: Limits,
-  columns: Set<(Coordinate, Coordinate)>,
-) -> List<Fault> {
+// The pads, with a quick way to tell whether a drone is over one.
+type Pads { spots: [Spot], columns: Set<(Coordinate, Coordinate)> }
+  claim every x: Coordinate {
+    every y: Coordinate {
+      @columns.has((x, y)) == any pad in @spots { pad.at.x == x and pad.at.y == y }
+    }
+  }
+
+fn Pads.new(spots: [Spot]) -> Pads {
+  claim result.spots == spots
+
+  var columns = Set<(Coordinate, Coordinate)>()
+  for pad in spots { columns.add((pad.at.x, pad.at.y)) }
+  Pads { spots, columns }
+}
+
+fn area_faults(fleet: Fleet, area: Area, pads: Pads) -> List<Fault> {
+  claim every fault in result {
+    fault.is_trespass(fleet.flights, area, pads.spots, fleet.tick)
+  }
+
+  claim if result.is_empty() { keeps_area(fleet.flights, area, pads.spots, fleet.tick) }
+
   var faults = List<Fault>()
   for drone, at in fleet.positions {
     for boundary in Boundary.all {
-      amount = limits.area.excess(boundary, at)
-      if amount == 0 or (boundary == :floor and columns.has((at.x, at.y))) { continue }
+      amount = area.excess(boundary, at)
+      if amount == 0 or (boundary == :floor and pads.columns.has((at.x, at.y))) { continue }
       faults.push(:out_of_area(drone, Breach { boundary, amount }))
     }
   }
