@@ -1,7 +1,6 @@
 // Decides whether a show is accepted. It sees only the show and the packed flight files, and trusts
 // nothing that the planner says.
 import ./area { Area, Boundary, Breach }
-import ./area_rules { is_over_pad, is_permitted }
 import ./between_ticks { never_collide, safe_flights_never_collide }
 import ./findings { Fault, Finding, blame, note, note_all }
 import ./fleet { Fleet }

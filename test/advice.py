@@ -1,5 +1,5 @@
 #!/usr/bin/env python3
-"""Hurries two 300-drone shows, and then gives them the times that their reports advise."""
+"""Hurries two 300-drone shows, in an area or not, and then gives them the times that were advised."""
 import os
 import re
 import subprocess
@@ -36,13 +36,18 @@ def follow_advice(show, hurried_seconds):
 
 
 def main():
-    follow_advice((Path(__file__).parent / "../examples/festival.show").read_text(), [2] * 6)
+    festival = (Path(__file__).parent / "../examples/festival.show").read_text()
+    follow_advice(festival, [2] * 6)
+    follow_advice("fence -36 -30 36 -30 36 30 -36 30\nceiling 63\nfloor 10\n" + festival, [2] * 6)
 
     # These drones are fast enough, and lack only the time to make room for each other.
     blocks = "drones 300\nseparation 1.5\nspeed 24\n"
     blocks += block("cube", -4.5, 9, 7, 6, 7) + block("slab", -7, 9, 10, 6, 5)
     report = follow_advice(blocks, [2, 2])
     assert "m apart" in report and "m/s" not in report, report
+
+    # The blocks touch the ceiling, so they can only swell downward.
+    follow_advice("ceiling 14\n" + blocks.replace(" 9 1.5", " 14 1.5"), [2, 2])
 
 
 main()

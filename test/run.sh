@@ -33,7 +33,21 @@ expect_text out 'tick,x,y,z,color'
 expect_exit 0 "$PROGRAM" plan "$show" again --width 16
 diff -r festival/flights again/flights
 
-# Those flights are too fast for a stricter show.
+# These flights and this report are the ones from before a show could have an area.
+test "$(cat festival/report.txt festival/flights/* | cksum)" = "3325139003 127597"
+test ! -e festival/views/site.png
+
+# The festival fits its permit, but the flights that were planned without it don't.
+printf 'fence -36 -30 36 -30 36 30 -36 30\nceiling 63\nfloor 10\n' | cat - "$show" > permit.show
+expect_exit 0 "$PROGRAM" plan permit.show permit --width 320
+expect_text out 'area: highest 62.000 m, nearest to the fence 1.800 m'
+test -s permit/views/site.png
+expect_exit 0 "$PROGRAM" check permit.show permit
+expect_exit 1 "$PROGRAM" check permit.show festival
+expect_text out 'is 3.893 m outside the fence'
+expect_text out 'below the floor, away from the pads'
+
+# The festival's flights are too fast for a stricter show.
 sed 's/^climb 5/climb 2/' "$show" > strict.show
 expect_exit 1 "$PROGRAM" check strict.show festival
 expect_text out 'launch -> lantern: UNSOLVED'

@@ -1,10 +1,12 @@
 #!/usr/bin/env python3
 """Has the built program plan a crowded show, and checks what it wrote without any of its code.
 
-The flight files are read by their documented format, and played by the Bézier formula.
+The flight files are read by their documented format, and played by the Bézier formula. The show is
+planned once in the open, and once in an area that its pictures touch.
 """
 import io
 import itertools
+import math
 import os
 import random
 import struct
@@ -16,23 +18,31 @@ HOLD = 32
 DARK = (0, 0, 0)
 ORANGE, GREEN, BLUE = (255, 128, 0), (0, 255, 0), (0, 0, 255)
 
+# The fence is listed clockwise, and the second picture's right edge is on its slanted side.
+FENCE = [(-27000, -27000), (-27000, 27000), (28400, 27000), (46400, -27000)]
+CEILING, FLOOR = 39400, 3001
 
-def pictures():
+
+def pictures(has_area):
     """Two sheets that need detours, a block with no room at all, and a scatter with many spares."""
     rng = random.Random(7)
+    lift = FLOOR if has_area else 0
     block = list(itertools.product(range(7), range(6), range(7)))
     return [
         {(x * 1600, 0, 9000 + z * 1600): ORANGE for x in range(15) for z in range(20)},
         {(x * 1600 - 9000, 0, 15000 + z * 1600): GREEN for x in range(30) for z in range(9)},
         {(x * 1500, y * 1500, 12000 + z * 1500): BLUE for x, y, z in block},
-        {(x * 3001, y * 3001, z * 3001): ORANGE for x, y, z in rng.sample(block, 40)},
+        {(x * 3001, y * 3001, lift + z * 3001): ORANGE for x, y, z in rng.sample(block, 40)},
     ]
 
 
-def show_text():
+def show_text(has_area):
     lines = [f"drones {DRONES}", f"separation {SEPARATION / 1000}", f"speed {SPEED / 1000}"]
     lines += [f"climb {CLIMB / 1000}", f"descent {DESCENT / 1000}"]
-    for number, picture in enumerate(pictures(), 1):
+    if has_area:
+        lines.append("fence " + " ".join(f"{x / 1000} {y / 1000}" for x, y in FENCE))
+        lines += [f"ceiling {CEILING / 1000}", f"floor {FLOOR / 1000}"]
+    for number, picture in enumerate(pictures(has_area), 1):
         lines += [f"picture p{number}", f"hold {HOLD // 32}"]
         for (x, y, z), color in picture.items():
             lines.append(f"point {x / 1000} {y / 1000} {z / 1000} #{bytes(color).hex()}")
@@ -107,9 +117,25 @@ def check_speed(path):
         assert -DESCENT <= (b[2] - a[2]) * 32 <= CLIMB and b[2] >= 0, (a, b)
 
 
-def main():
+def check_area(paths, report):
+    pads = {path[0][:2] for path in paths}
+    places = {place for path in paths for place in path}
+    for x, y, z in places:
+        assert z <= CEILING and (z >= FLOOR or (x, y) in pads), (x, y, z)
+
+    gaps = []
+    for (ax, ay), (bx, by) in zip(FENCE, FENCE[1:] + FENCE[:1]):
+        least = min((by - ay) * (x - ax) - (bx - ax) * (y - ay) for x, y, _ in places)
+        assert least >= 0, (ax, ay)
+        gaps.append(math.isqrt(least**2 // ((bx - ax) ** 2 + (by - ay) ** 2)))
+
+    highest, nearest = max(z for _, _, z in places) / 1000, min(gaps) / 1000
+    assert report.endswith(f"area: highest {highest:.3f} m, nearest to the fence {nearest:.3f} m\n")
+
+
+def check_show(has_area):
     with open("crowded.show", "w") as file:
-        file.write(show_text())
+        file.write(show_text(has_area))
     report = subprocess.check_output(
         [os.environ["PROGRAM"], "plan", "crowded.show", "out", "--width", "16"], text=True
     )
@@ -117,19 +143,22 @@ def main():
 
     timings, paths, fades = zip(*[read_flight(drone + 1) for drone in range(DRONES)])
     colors = [steady_colors(each) for each in fades]
-    ticks = sum(timings[0]) + HOLD * len(pictures()) + 1
+    ticks = sum(timings[0]) + HOLD * len(pictures(has_area)) + 1
     assert all(len(each) == ticks for each in paths) and f"{ticks} ticks checked" in report
     for path in paths:
         check_speed(path)
     for places in zip(*paths):
         check_separation(places)
+    if has_area:
+        check_area(paths, report)
 
     departure = 0
-    for flown, picture in zip(timings[0], pictures()):
+    for flown, picture in zip(timings[0], pictures(has_area)):
         for tick in range(departure + flown, departure + flown + HOLD + 1):
             lit = [(path[tick], c[tick]) for path, c in zip(paths, colors) if c[tick] != DARK]
             assert sorted(lit) == sorted(picture.items()), tick
         departure += flown + HOLD
 
 
-main()
+check_show(has_area=False)
+check_show(has_area=True)
