@@ -34,7 +34,9 @@ const last_turns_per_drone = 20
 const extra_turns = 300
 
 // In an area, a transition that's still unsolved is tried again at these multiples of its time.
+// That seldom helps and a failed search is slow, so there's a limit on its drones times its beats.
 const slowdowns = [2, 4]
+const largest_slow_search = 20_000
 
 // What the planner did, for the designer. It's no evidence that the routes are safe.
 pub data Summary {
@@ -136,7 +138,11 @@ fn find_way(outlines: [Outline], limits: Limits, failed: Int?) -> Attempt? {
   if outlines[0].fewest_beats() > max_beats { return none }
   usual = outlines[outlines.size - 1].relaxed_beats()
   var times: List<Int?> = [none]
-  for slowdown in slowdowns { times.push_unique(min(slowdown * usual, max_beats)) }
+  for slowdown in slowdowns {
+    beats = min(slowdown * usual, max_beats)
+    if beats * outlines[0].starts.size <= largest_slow_search { times.push_unique(beats) }
+  }
+
   for time in times {
     if time == failed { continue }
     way = attempt(outlines, limits, time)
