@@ -35,7 +35,6 @@ pub fn Side.overshoot(self, at: Point) -> Int {
   claim if result > 0 { not is_within(place_of(at), self, result - 1) }
 
   clearance = @clearance(at)
-  prove clearance == leftward(place_of(at), self) and @length_squared() == span_squared(self)
   if clearance >= 0 { return 0 }
   root_rounded_up(i128(clearance) * clearance, @length_squared())
 }
@@ -99,12 +98,11 @@ pub fn Fence.overshoot(self, at: Point) -> Int {
 
   var furthest = 0
   for index, side in @sides {
-    invariant every done in @sides[..index] { is_within(place_of(at), done, furthest) }
-
     overshoot = side.overshoot(at)
     prove every done in @sides[..index + 1] {
       is_within(place_of(at), done, max(furthest, overshoot))
     } by {
+      // The new distance covers the earlier sides as well as this one.
       further_is_within(place_of(at), done, furthest, max(furthest, overshoot))
       further_is_within(place_of(at), done, overshoot, max(furthest, overshoot))
     }

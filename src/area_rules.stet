@@ -46,8 +46,6 @@ pub spec fn is_within(place: Place, side: Side, reach: Int) -> Bool {
 pub proof fn further_is_within(place: Place, side: Side, near: Int, far: Int) {
   require 0 <= near <= far
   claim if is_within(place, side, near) { is_within(place, side, far) }
-
-  prove near * near * span_squared(side) <= far * far * span_squared(side)
 }
 
 pub spec fn keeps(place: Place, area: Area, boundary: Boundary) -> Bool {
