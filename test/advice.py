@@ -1,5 +1,5 @@
 #!/usr/bin/env python3
-"""Hurries two 300-drone shows, in an area or not, and then gives them the times that were advised."""
+"""Hurries two 300-drone shows, in an area or not, and then gives them the advised times."""
 import os
 import re
 import subprocess

@@ -1,5 +1,5 @@
 #!/bin/sh
-# Runs the largest fleet in a fence with the most corners, and too thin a layer for the spares' wall.
+# Runs the largest fleet in a fence of 16 corners, and too thin a layer for the spares' wall.
 set -eu
 
 cat > fenced.show <<SHOW
