@@ -19,16 +19,18 @@ None.
 
 ## Other rules
 - Drones start dark on a square of pads around the origin, two separations apart. The show ends with a landing, in which a drone may take any pad.
-- Spare drones wait in a wall four separations behind the picture. If any of that wall would be outside the fence, above the ceiling or below the floor, they wait elsewhere in the area.
+- Spare drones wait in a wall four separations behind the picture. If any of that wall would be outside the fence, above the ceiling or below the floor, even over a pad, they wait elsewhere in the area. They then keep two separations from the picture, or as little as one if they must, and may be in front of it.
 - Lit drones dim to 40% while they travel. A drone that becomes a spare takes a second to fade out, and one that joins the next picture lights up on its way.
-- If delays and detours can't clear a transition, its formations swell before the trip and shrink after it, when there's time for that. Trips, detours and swelling all keep to the area.
-- With a floor, drones take off and land vertically, and the first picture's `fly` includes the climb.
-- Where the area leaves no room to promise a time, an unsolved transition says "the area may be too tight".
+- If delays and detours can't clear a transition, its formations swell before the trip and shrink after it, when there's time for that. In an area, a formation moves away from the edges to swell, and swells less along an axis that has no room.
+- With a floor, the whole fleet climbs to it together and stops before it sets off, and it lands in the same way. No drone goes below it in between.
+- In an area, if a transition can't be solved in its `fly` but can in less, the drones arrive early and wait, dimmed. One that needs more than 600 s is still told "it may need N s".
+- Places are whole millimeters, so a drone that starts or ends on a slanted side of the fence may get a detour. A point in a needle-sharp corner may be out of reach, by 0.001 m.
 - The search for delays and detours has a budget, so a transition that's reported as unsolved may still have a solution.
 - The same show always gets the same flights.
 - A picture is bad input if it has no points, more points than there are drones, or two points closer than the separation.
 - A picture's point that's below the floor is bad input even if it's right above a pad.
 - Lengths have at most three decimals. A comment takes a whole line, and a picture's name has at most 64 characters.
+- The site view is the same size as the other views, and its frame fits the fence and every path.
 - A rejected plan still gets its views and report, and it removes the flights of an earlier plan in that folder.
 - A plan removes or replaces a file only if some plan could have given it that very name, whoever wrote it. So `views/picture-07-old.png` goes, and `views/picture-01-sun (copy).png` stays. `check` ignores files with other names.
 - The report is written last, so a folder that has one is complete. Commands on one folder wait for each other.

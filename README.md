@@ -16,10 +16,11 @@ in lockstep, 32 ticks a second, and accepts the show only if every tick keeps yo
 
 | File | What it has |
 |-|-|
-| `report.txt` | A line for each transition. An unsolved one has its worst faults, and a time that would be enough. |
+| `report.txt` | A line for each transition. An unsolved one has its worst faults, and a time that would be enough if its area has room for one. |
 | `flights/drone-NNNN.flight` | Each drone's flight, only if the show is accepted. src/flight_file.stet gives the format. |
 | `views/picture-NN-NAME.png` | Each picture, as the audience sees it. `--width` sets the size, which is 1280 by default. |
 | `views/trails-NN-NAME.png` | A long exposure of each transition, with a ring around each fault. |
+| `views/site.png` | If the show has a flight area, a map for the permit, with y up the page. It has the fence in orange, the pads in green, every drone's path in blue, a red ring at each fault, and a scale. |
 | `views/film.png` | With `--film`, the whole show as an animated PNG, which a browser can play. |
 
 `check` audits a folder's flight files against a show, and `trace` prints one flight as CSV. The exit
@@ -60,6 +61,9 @@ about 1 GB for a 10-minute transition, and one transition is planned on each cor
 | `speed M` | In meters a second, from 0.1 to 16 times the separation. |
 | `climb M`, `descent M` | Optional limits on the vertical speed. |
 | `audience X Y Z` | Optional. Where the views are seen from. |
+| `fence X Y X Y X Y ...` | Optional. No drone goes outside this outline. It's convex, with 3 to 16 corners within 1 km along each axis, listed either way round. |
+| `ceiling M` | Optional, from 0.1 to 1000. No drone goes higher. |
+| `floor M` | Optional, from 0.1 to 1000. A drone that's lower is exactly over a pad, so drones take off and land vertically. |
 
 | In a picture | |
 |-|-|
@@ -74,6 +78,32 @@ about 1 GB for a 10-minute transition, and one transition is planned on each cor
 **Acceleration isn't limited.** Drones ease in and out of every move, but nothing checks by how much.
 The example reaches about 1 g, and a fast show can be accepted with many times that.
 
+## The flight area
+
+The fence, the ceiling and the floor hold for every drone, lit or dark, and a place exactly on one
+keeps it. A pad outside the fence, or a picture's point beyond any of the three, is bad input. The
+festival fits in this area:
+
+    fence -36 -30 36 -30 36 30 -36 30
+    ceiling 63
+    floor 10
+
+Its report then ends with a line that covers every drone on every tick, rounded down:
+
+    area: highest 62.000 m, nearest to the fence 1.800 m
+
+**Time.** The first picture's `fly` includes the climb to the floor. In an area, a report says `fly N
+would be enough` only once the planner has solved the transition in that time. If it has found no
+such time, it says `the area may be too tight`. That's likeliest when a picture's points are barely a
+separation apart and it spans the area, so that it can't swell. Failing is slow for a large fleet:
+in such an area, 1,000 drones took 15 seconds and 4,000 took 11 minutes.
+
+**Spares** wait in a wall behind the picture if all of it fits, and otherwise at free places near the
+picture's middle or over the pads. If `plan` found no room for them, it would name the picture, exit
+with 2 and leave the folder's files alone. But that takes a pad or a point outside the area, which is
+refused first, so it can't happen to a show that's valid. Pads are two separations apart, so each
+point can crowd the place over at most one of them, which leaves a place for every spare.
+
 ## What's proved
 
 These hold for any flight files, whoever wrote them. A flight here is what its file unpacks to, a
@@ -84,6 +114,8 @@ makes of its text. Only the last of them rules out a crash.
 
 - On every tick all drones keep the separation and the three speed limits, and none is below the
   ground.
+- On every tick all drones are inside the fence and no higher than the ceiling, and any that's below
+  the floor has exactly some pad's x and y.
 - On every tick of each picture's hold, each point has exactly one drone, in its color, and every
   other drone is dark.
 - A drone that's dark at both ends of a transition is dark all through it.
@@ -97,7 +129,7 @@ makes of its text. Only the last of them rules out a crash.
   transition or of the hold after it, and `ok` if none is.
 - After those entries, it says `accepted` if every transition is `ok`, and otherwise `rejected`.
 - Each fault that the audit finds is real: on that tick, in that transition, for those drones or that
-  point, and by that amount. Putting it into words is only tested.
+  point, and by that amount, which for the fence is rounded up. Putting it into words is only tested.
 
 **The commands:**
 
@@ -124,14 +156,17 @@ unsafe show accepted.
   misses.
 - That "fly N would be enough" is true. Generated shows, and two of 300 drones, are planned again with
   the times in their reports, and have to be accepted.
+- That the planner keeps to the area and finds room for spares, and that a show with no area gets the
+  flights that it always did.
+- The figures in a report's `area:` line. The Python script below works them out too.
 - That flights stay small. They have to fit in 4 KB for a crowded 15-minute show of 300 drones and 30
-  pictures, and for one with three 10-minute transitions. Longer shows have larger flights, and none
+  pictures, with an area or without, and for one with three 10-minute transitions. Longer shows have larger flights, and none
   is refused for its size.
 - That a report gives the worst fault of each kind, which is compared with a plain model, and how it
   words its faults, its times and its totals.
 - That unpacking undoes packing, that a damaged file is refused, and that files which fit the show
-  aren't. A Python script also reads the files of a 300-drone show and checks every tick, with none
-  of the program's code.
+  aren't. A Python script also reads the files of a 300-drone show and checks every tick, with an
+  area and without, using none of the program's code.
 - That a folder with a report has that report's flights, even after a kill, a power cut or two
   commands at once.
 - Reading a show's text, the layout of the pads, the views, the files' names, and which files
