@@ -1,7 +1,7 @@
 # Notes
 
 ## Open questions
-None.
+- Should spares show the travel color? Its ticket says that "the drones" show it, but SPEC.md says that spares stay dark, and so does rule 3, which the audit enforces. So a drone that's dark at both ends of a transition stays dark, and every other drone shows the color. Lighting them would mean giving up that rule.
 
 ## Rules that must always hold
 1. In an accepted show, no two drones are ever closer than the separation, on any tick.
@@ -15,15 +15,18 @@ None.
 9. In an accepted show, every drone starts and ends dark on a pad, and no two collide between ticks.
 10. If a report says "fly N would be enough", that transition is solved when it's given that time.
 11. In an accepted show, no drone, lit or dark, is outside the fence or above the ceiling on any tick, and one that's below the floor has exactly some pad's x and y. A place exactly on a limit keeps it.
-12. A show with no fence, ceiling or floor gets the same flights, report and views as it did before there were such settings.
+12. A show with no fence, ceiling, floor or travel color gets the same flights, report and views as it did before there were such settings.
+13. From a second after a transition starts to a second before it ends, every drone shows its travel color, if it has one, except those that rule 3 keeps dark.
+14. `travel` changes only the lights, and only in the transitions that it's for. Every path, every time and the report are as they would be without it.
 
 ## Other rules
 - Drones start dark on a square of pads around the origin, two separations apart. The show ends with a landing, in which a drone may take any pad.
 - Spare drones wait in a wall four separations behind the picture. If any of that wall would be outside the fence, above the ceiling or below the floor, even over a pad, they wait elsewhere in the area. They then keep two separations from the picture, or as little as one if they must, and may be in front of it.
-- Lit drones dim to 40% while they travel. A drone that becomes a spare takes a second to fade out, and one that joins the next picture lights up on its way.
+- In a transition with no travel color, lit drones dim to 40%. A drone that becomes a spare takes a second to fade out, and one that joins the next picture lights up on its way.
+- A drone on a `#000000` point counts as dark, so it shows no travel color on its way from or to a pad, a spare's place or another such point.
 - If delays and detours can't clear a transition, its formations swell before the trip and shrink after it, when there's time for that. In an area, a formation moves away from the edges to swell, and swells less along an axis that has no room.
 - With a floor, the whole fleet climbs to it together and stops before it sets off, and it lands in the same way. No drone goes below it in between.
-- In an area, if a transition can't be solved in its `fly` but can in less, the drones arrive early and wait, dimmed. One that needs more than 600 s is still told "it may need N s".
+- In an area, if a transition can't be solved in its `fly` but can in less, the drones arrive early and wait, dimmed or in the travel color. One that needs more than 600 s is still told "it may need N s".
 - Places are whole millimeters, so a drone that starts or ends on a slanted side of the fence may get a detour. A point in a needle-sharp corner may be out of reach, by 0.001 m.
 - The search for delays and detours has a budget, so a transition that's reported as unsolved may still have a solution.
 - The same show always gets the same flights.
