@@ -46,7 +46,19 @@ pub data Picture {
   name: Text,
   fly: TransitionTicks?,  // The time to reach it. If this is none, the planner chooses.
   hold: HoldTicks,
+  travel: Color? = none,  // The color on the way to it. If this is none, the show's is used.
   spots: List<Spot>,
 }
 
-pub data Show { drones: FleetSize, limits: Limits, audience: Point?, pictures: List<Picture> }
+pub data Show {
+  drones: FleetSize,
+  limits: Limits,
+  audience: Point?,
+  travel: Color? = none,
+  pictures: List<Picture>,
+}
+
+// Returns the travel color of the transition to a picture. After the last one comes the landing.
+pub fn Show.travel_color(self, transition: Size) -> Color? {
+  @pictures.get(transition)?.travel else @travel
+}

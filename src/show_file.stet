@@ -7,7 +7,7 @@ import ./show {
   Limits, Picture, Separation, Show, Speed, Spot, is_picture_name, max_hold_seconds, max_name_size,
   max_picture_reach, max_separation, max_speed, min_separation, min_speed,
 }
-import ./space { Point, meters, ticks_per_second }
+import ./space { Color, Point, meters, ticks_per_second }
 import ./words { Mistake, Words }
 
 const default_hold = 5 * ticks_per_second
@@ -47,6 +47,7 @@ type Header {
   climb: Speed? = none,
   descent: Speed? = none,
   audience: Point? = none,
+  travel: Color? = none,
   area: Area = Area {},
   fence_line: Int = 0,
   seen: Set<Text> = Set(),
@@ -60,6 +61,7 @@ fn Header.read(edit self, keyword: Str, edit words: Words) {
     "climb" => @climb = words.length(keyword, min_speed, max_speed)
     "descent" => @descent = words.length(keyword, min_speed, max_speed)
     "audience" => @audience = words.point()
+    "travel" => @travel = words.color()
     "fence" => (@area.fence, @fence_line) = (read_fence(edit words), words.line)
     "ceiling" => @area.ceiling = words.length(keyword, min_height, max_picture_reach)
     "floor" => @area.floor = words.length(keyword, min_height, max_picture_reach)
@@ -107,7 +109,7 @@ fn Header.to_show(self, words: Words) -> Show {
 
   (climb, descent) = (@climb else speed, @descent else speed)
   limits = Limits { separation, speed, climb, descent, area: @area }
-  Show { drones, limits, audience: @audience, pictures: [] }
+  Show { drones, limits, audience: @audience, travel: @travel, pictures: [] }
 }
 
 // A picture that's being read.
@@ -140,6 +142,10 @@ fn Draft.read(edit self, keyword: Str, edit words: Words) {
     "hold" => {
       allow_once(edit @seen, keyword, words)
       @picture.hold = words.whole(keyword, 0, max_hold_seconds) * ticks_per_second
+    }
+    "travel" => {
+      allow_once(edit @seen, keyword, words)
+      @picture.travel = words.color()
     }
     else => {
       spots = @pen.draw(keyword, edit words)

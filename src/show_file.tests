@@ -125,3 +125,35 @@ test "every point of a picture has to be in the area, even over a pad" {
   expect complaint("{start}ring 0 0 7 2.5 3 #ffffff") == "8: a point is 0.500 m above the ceiling"
   expect complaint("{start}point -1 -1 1.999 #ffffff") == "8: a point is 0.001 m below the floor"
 }
+
+// Returns the travel color of each transition, including the landing.
+fn travel_colors(text: Str) -> Text {
+  show = parse(text)
+  colors = List.filled_by(show.pictures.size + 1, i => show.travel_color(i))
+  colors.map(color => color?.hex() else "none").join(" ")
+}
+
+test "a picture's travel color is for the way to it, and the show's is for all the rest" {
+  pictures = "{dot}\ntravel #ffc000\n{dot}\n{dot}\ntravel #000000"
+  expect travel_colors("{settings}{dot}") == "none none"
+  expect travel_colors("{settings}{pictures}") == "#ffc000 none #000000 none"
+  expect travel_colors("travel #004080\n{settings}{pictures}") == "#ffc000 #004080 #000000 #004080"
+  expect travel_colors("{settings}travel #004080\n{dot}") == "#004080 #004080"
+}
+
+test "a travel color can be anywhere among a picture's lines" {
+  var lines: List<Text> = ["ink o #ff0000", "grid 0 0 9 1", "row oo", "fly 4", "row o"]
+  plain = parse("{settings}picture a\n{lines.join("\n")}").pictures[0]
+  lines.insert(each(0..=5), "travel #ffc000")
+  expect parse("{settings}picture a\n{lines.join("\n")}").pictures
+    == [Picture { ..plain, travel: Color(255, 192, 0) }]
+}
+
+test "mistakes in a travel color" {
+  (start, line) = each((settings, 4), ("{settings}picture a\n", 5))
+  expect complaint("{start}travel") == "{line}: the color is missing"
+  expect complaint("{start}travel {each("blue", "#f80", "ffc000")}")
+    == "{line}: a color is written like #ff8800"
+  expect complaint("{start}travel #ffc000 #000000") == "{line}: unexpected '#000000'"
+  expect complaint("{start}travel #ffc000\ntravel #ffc000") == "{line + 1}: travel is set twice"
+}
