@@ -48,7 +48,7 @@ fn follow(pad: Size, show: Show, formations: [List<Spot>], transitions: [Transit
     ticks = TransitionTicks(legs.sum(leg => leg.beats) * ticks_per_beat)
     flight.transitions.push(ticks)
     for leg in legs { flight.segments.append(leg.segments()) }
-    flight.fades.append(fades_between(old_color, color, ticks))
+    flight.fades.append(fades_between(old_color, color, show.travel_color(index), ticks))
     if show.pictures.get(index) is some(picture) and picture.hold > 0 {
       flight.segments.push(Segment.hover(picture.hold))
       flight.fades.push(Fade { ticks: picture.hold, color })
@@ -58,18 +58,33 @@ fn follow(pad: Size, show: Show, formations: [List<Spot>], transitions: [Transit
   flight
 }
 
-// A drone dims for its trip, so that each picture stands out when it arrives. One that won't be in
-// the next picture goes out altogether.
-fn fades_between(old_color: Color, color: Color, ticks: TransitionTicks) -> List<Fade> {
+// There are as many fades whatever the colors, so a travel color can't change a flight's size.
+fn fades_between(
+  old_color: Color,
+  color: Color,
+  travel: Color?,
+  ticks: TransitionTicks,
+) -> List<Fade> {
   require ticks >= 2 * fade_ticks
 
-  leaving = if color == dark { dark } else { dimmed(old_color) }
+  (leaving, arriving) = trip_colors(old_color, color, travel)
   var fades: List<Fade> = [Fade { ticks: fade_ticks, color: leaving }]
   if ticks > 2 * fade_ticks {
-    fades.push(Fade { ticks: ticks - 2 * fade_ticks, color: dimmed(color) })
+    fades.push(Fade { ticks: ticks - 2 * fade_ticks, color: arriving })
   }
 
   fades + [Fade { ticks: fade_ticks, color }]
+}
+
+// Returns what a drone shows a second after it leaves, and a second before it arrives.
+fn trip_colors(old_color: Color, color: Color, travel: Color?) -> (Color, Color) {
+  // A spare stays dark, even in a transition that has a travel color.
+  is_spare = old_color == dark and color == dark
+  if travel is some(chosen) and not is_spare { return (chosen, chosen) }
+
+  // Otherwise a drone dims for its trip, so that each picture stands out when it arrives. One that
+  // won't be in the next picture goes out altogether.
+  if color == dark { (dark, dark) } else { (dimmed(old_color), dimmed(color)) }
 }
 
 fn dimmed(color: Color) -> Color { dark.toward(color, 2, 5) }

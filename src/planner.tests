@@ -230,3 +230,15 @@ test "a picture can have points on the corners and the sides of a sharp fence" {
   show = show_file.parse(text)
   expect audit(show, plan(show).flights.map(flight_file.pack)).findings == []
 }
+
+test "spares stay dark while the other drones show the travel color" {
+  show = show_file.parse("travel #ffc000\n{three_pictures}")
+  flights = plan(show).flights
+  expect audit(show, flights.map(flight_file.pack)).findings == []
+
+  // Of the nine drones, eight launch into the ring, and one lands from the dot.
+  drones = flights.map(flight => played(flight).map(spot => spot.color))
+  (tick, lit) = each((32, 8), (flights[0].last_tick() - 32, 1))
+  expect drones.count(colors => colors[tick] == Color(255, 192, 0)) == lit
+  expect drones.count(colors => colors[tick] == dark) == 9 - lit
+}
