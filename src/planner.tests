@@ -1,7 +1,8 @@
 import random
+import ./area { Area }
 import ./audit { audit }
 import ./flight_file
-import ./helpers { is_allowed_step, is_spaced }
+import ./helpers { is_allowed_step, is_spaced, usual_limits }
 import ./light { Light }
 import ./player { Player }
 import ./report
@@ -120,7 +121,10 @@ fn report_on(settings: Str, drawings: [Text], seconds: [Int]) -> Text {
   }
 
   show = show_file.parse(text)
-  planned = plan(show)
+  report_of(show, plan(show))
+}
+
+fn report_of(show: Show, planned: Plan) -> Text {
   files = planned.flights.map(flight_file.pack)
   report.write(show, files, audit(show, files), planned.summaries)
 }
@@ -241,4 +245,76 @@ test "spares stay dark while the other drones show the travel color" {
   (tick, lit) = each((32, 8), (flights[0].last_tick() - 32, 1))
   expect drones.count(colors => colors[tick] == Color(255, 192, 0)) == lit
   expect drones.count(colors => colors[tick] == dark) == 9 - lit
+}
+
+// A plain model of a fade, which rounds toward the color that it starts from.
+fn blend(from: Color, to: Color, tick: Int) -> Color {
+  Color(
+    u8(from.red + (Int(to.red) - from.red) * tick / 32),
+    u8(from.green + (Int(to.green) - from.green) * tick / 32),
+    u8(from.blue + (Int(to.blue) - from.blue) * tick / 32),
+  )
+}
+
+// Returns a drone's color on each tick of a transition, given its colors with no `travel`.
+fn recolored(usual: [Color], travel: Color?) -> List<Color> {
+  chosen = travel else return usual
+  ticks = usual.size - 1
+  if usual[0] == dark and usual[ticks] == dark { return List.filled(usual.size, dark) }
+  List.filled_by(usual.size, tick => {
+    if tick < 32 { return blend(usual[0], chosen, tick) }
+    if tick > ticks - 32 { blend(chosen, usual[ticks], tick - (ticks - 32)) } else { chosen }
+  })
+}
+
+fn any_color(edit rng: random.Rng) -> Color {
+  if rng.below(4) == 0 { return dark }
+  Color(u8(rng.below(256)), u8(rng.below(256)), u8(rng.below(256)))
+}
+
+// Returns a show that may have spares, dark points, a floor and too little time.
+fn small_show(edit rng: random.Rng) -> Show {
+  drones = rng.between(1, 5)
+  area = if rng.below(2) == 0 { Area {} } else { Area { floor: 2000, ceiling: 9000 } }
+  var show = Show { drones, limits: Limits { ..usual_limits, area }, audience: none, pictures: [] }
+  sites = List.filled_by(9, i => Point(i % 3 * 2000, 0, 2000 + i / 3 * 2000))
+  for _ in 0..rng.between(1, 3) {
+    places = rng.sample(sites, rng.between(1, drones))
+    spots = places.map(at => Spot { at, color: any_color(edit rng) })
+    fly: TransitionTicks? = if rng.below(2) == 0 { none } else { 32 * rng.between(2, 6) }
+    show.pictures.push(Picture { name: "any", fly, hold: 32 * rng.below(2), spots })
+  }
+
+  show
+}
+
+test "travel colors light their transitions as a model says, and change nothing else" (seed: u32) {
+  set_time_limit(120s)
+  var rng = random.new(seed)
+  plain = small_show(edit rng)
+  var show = copy plain
+  if rng.below(2) == 0 { show.travel = any_color(edit rng) }
+  var travels = List.filled(show.pictures.size + 1, show.travel)
+  for index, edit picture in show.pictures {
+    if rng.below(2) == 0 { continue }
+    picture.travel = any_color(edit rng)
+    travels[index] = picture.travel
+  }
+
+  (without, planned) = (plan(plain), plan(show))
+  expect report_of(show, planned) == report_of(plain, without)
+  for drone, flight in planned.flights {
+    usual = without.flights[drone]
+    expect Flight { ..flight, fades: usual.fades } == usual
+
+    var expected = played(usual).map(spot => spot.color), departure = 0
+    for index, ticks in flight.transitions {
+      arrival = departure + ticks
+      colors = recolored(expected[departure..=arrival], travels[index])
+      expected[departure..=arrival].copy_from(colors)
+      departure = arrival + (show.pictures.get(index)?.hold else 0)
+    }
+
+    expect played(flight).map(spot => spot.color) == expected
+  }
 }
