@@ -2,6 +2,7 @@
 import parallel
 import ./flight { Fade, Flight, Segment, TransitionTicks }
 import ./formation
+import ./formula { faded, fading_time, shade_of }
 import ./route { ticks_per_beat }
 import ./show { Show, Spot }
 import ./space { Color, dark, ticks_per_second }
@@ -66,6 +67,18 @@ fn fades_between(
   ticks: TransitionTicks,
 ) -> List<Fade> {
   require ticks >= 2 * fade_ticks
+  claim if travel is some(chosen) and (old_color != dark or color != dark) {
+    every tick in ticks_per_second..=ticks - ticks_per_second {
+      faded(old_color, result, tick) == shade_of(chosen)
+    }
+  }
+
+  // No travel color lights a spare, or spills over into a picture.
+  claim if old_color == dark and color == dark {
+    every tick in 0..=ticks { faded(old_color, result, tick) == shade_of(dark) }
+  }
+
+  claim faded(old_color, result, ticks) == shade_of(color) and fading_time(result) == ticks
 
   (leaving, arriving) = trip_colors(old_color, color, travel)
   var fades: List<Fade> = [Fade { ticks: fade_ticks, color: leaving }]
