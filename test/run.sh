@@ -47,6 +47,18 @@ expect_exit 1 "$PROGRAM" check permit.show festival
 expect_text out 'is 3.893 m outside the fence'
 expect_text out 'below the floor, away from the pads'
 
+# A travel color changes the trails and the film, but not the report, the pictures or the site view.
+echo 'travel #ffc000' | cat - permit.show > gold.show
+expect_exit 0 "$PROGRAM" plan permit.show dimmed --width 320 --film
+expect_exit 0 "$PROGRAM" plan gold.show gold --width 320 --film
+cmp dimmed/report.txt gold/report.txt
+for view in $(ls dimmed/views); do
+  case $view in
+    trails-* | film.png) expect_exit 1 cmp "dimmed/views/$view" "gold/views/$view" ;;
+    *) cmp "dimmed/views/$view" "gold/views/$view" ;;
+  esac
+done
+
 # The festival's flights are too fast for a stricter show.
 sed 's/^climb 5/climb 2/' "$show" > strict.show
 expect_exit 1 "$PROGRAM" check strict.show festival
