@@ -45,6 +45,7 @@ about 1 GB for a 10-minute transition, and one transition is planned on each cor
     picture kite
       fly 10
       hold 3
+      travel #ffc000
       ink r #ff3018
       grid -4 0 28 2
       row ..r..
@@ -64,16 +65,24 @@ about 1 GB for a 10-minute transition, and one transition is planned on each cor
 | `fence X Y X Y X Y ...` | Optional. No drone goes outside this outline. It's convex, with 3 to 16 corners within 1 km along each axis, listed either way round. |
 | `ceiling M` | Optional, from 0.1 to 1000. No drone goes higher. |
 | `floor M` | Optional, from 0.1 to 1000. A drone that's lower is exactly over a pad, so drones take off and land vertically. |
+| `travel COLOR` | Optional. The travel color of every transition that has none of its own, including the launch and the landing. |
 
 | In a picture | |
 |-|-|
 | `picture NAME` | Starts one. A name has letters, digits, `-` and `_`. |
 | `fly S` | Whole seconds to reach it, from 2 to 600. Without this, the planner chooses. |
 | `hold S` | Whole seconds to show it, up to 3600. The default is 5. |
+| `travel COLOR` | The color that drones show on their way to it. `#000000` is a blackout. |
 | `point X Y Z COLOR` | One point. It has to be within 1 km of the origin along each axis, and not underground. |
 | `line X Y Z X Y Z COUNT COLOR [COLOR]` | Evenly spaced points, which can shade to a second color. |
 | `ring X Y Z RADIUS COUNT COLOR [TILT]` | A circle that faces the audience, or is level at a tilt of 90. |
 | `ink CHAR COLOR`, `grid X Y Z SPACING`, `row CELLS` | Rows of characters, from the top left corner down. `.` is blank. |
+
+**A travel color** takes the place of the usual dimming between pictures. Drones fade evenly to it in
+the first second, keep it at full strength, and fade to the color that they arrive in during the last
+second. So with `fly 2` it's reached for one tick only. A drone that's dark at both ends of the
+transition, such as a spare, stays dark. The color changes no path, time or report, and `check`
+doesn't compare it with the show's text.
 
 **Acceleration isn't limited.** Drones ease in and out of every move, but nothing checks by how much.
 The example reaches about 1 g, and a fast show can be accepted with many times that.
@@ -145,10 +154,15 @@ makes of its text. Only the last of them rules out a crash.
 - Playing by forward differencing gives exactly the formula's place on every tick, with no drift.
 - Unpacking never crashes or hangs, whatever the bytes.
 
+Of the planner, only the fades that it makes for one drone in one transition are proved. They end on
+time, in the color that the drone arrives in. If it's dark at both ends, they stay dark. Otherwise
+they show any travel color that they're given, from a second after the start to a second before the
+end. Choosing that color, and joining the fades into a flight, are only tested.
+
 ## What's checked on every run
 
-The planner isn't proved. Its packed flights are audited each time, so a slip there can't get an
-unsafe show accepted.
+The rest of the planner isn't proved. Its packed flights are audited each time, so a slip there
+can't get an unsafe show accepted.
 
 ## What's only tested
 
@@ -156,8 +170,10 @@ unsafe show accepted.
   misses.
 - That "fly N would be enough" is true. Generated shows, and two of 300 drones, are planned again with
   the times in their reports, and have to be accepted.
-- That the planner keeps to the area and finds room for spares, and that a show with no area gets the
-  flights that it always did.
+- That the planner keeps to the area and finds room for spares, and that a show with no area or
+  travel color gets the flights that it always did.
+- That each transition gets its own travel color and fades evenly to and from it, and that nothing
+  else changes. Generated shows are planned with and without, and compared with a model on every tick.
 - The figures in a report's `area:` line. The Python script below works them out too.
 - That flights stay small. They have to fit in 4 KB for a crowded 15-minute show of 300 drones and 30
   pictures, with an area or without, and for one with three 10-minute transitions. Longer shows have larger flights, and none
