@@ -115,9 +115,9 @@ point can crowd the place over at most one of them, which leaves a place for eve
 
 ## What's proved
 
-These hold for any flight files, whoever wrote them. A flight here is what its file unpacks to, a
-drone's place is its Bézier curve's formula, rounded to a millimeter, and a show is what the parser
-makes of its text. Only the last of them rules out a crash.
+These hold for any flight files, whoever wrote them. They're about the show and the flights as the
+program has read them, and reading them correctly is only tested. So is that the planner finds a
+plan at all. Only unpacking a flight file is proved never to crash.
 
 **If a show is accepted:**
 
@@ -134,35 +134,40 @@ makes of its text. Only the last of them rules out a crash.
 
 **In a report, even on a rejected show:**
 
-- Every transition has one entry, in order. It says `UNSOLVED` if a rule is broken on a tick of that
-  transition or of the hold after it, and `ok` if none is.
+- Every transition has one entry, in order. It says `UNSOLVED` if one of the rules above is broken
+  on a tick of that transition or of the hold after it, and `ok` if none is.
 - After those entries, it says `accepted` if every transition is `ok`, and otherwise `rejected`.
 - Each fault that the audit finds is real: on that tick, in that transition, for those drones or that
   point, and by that amount, which for the fence is rounded up. Putting it into words is only tested.
 
 **The commands:**
 
-- `plan` saves flights only if those same bytes were accepted for the show that its command line
-  names. It exits with 0 only once it has saved them all in the folder that it was given.
-- It clears the folder before it saves flights or a report, and never once the flights are saved.
-- `check` exits with 0 only if the bytes that it read from its folder were accepted for the show that
-  its command line names.
-- When either finishes, what it has printed is the report of such an audit.
+- `plan` saves flights only if those same bytes were accepted for your show. It exits with 0 only
+  once it has saved them all in your folder.
+- It clears away an earlier plan before it saves flights or a report, and never once the flights are
+  saved. Which files that removes is only tested.
+- `check` exits with 0 only if the flights that it read from your folder were accepted for your show.
+- When either accepts or rejects a show, what it prints is the report of that audit.
 
 **A flight file:**
 
-- Playing by forward differencing gives exactly the formula's place on every tick, with no drift.
+- Playing it puts the drone on its curves on every tick, to the nearest millimeter, with no drift.
 - Unpacking never crashes or hangs, whatever the bytes.
 
-Of the planner, only the fades that it makes for one drone in one transition are proved. They end on
-time, in the color that the drone arrives in. If it's dark at both ends, they stay dark. Otherwise
-they show any travel color that they're given, from a second after the start to a second before the
-end. Choosing that color, and joining the fades into a flight, are only tested.
+**The fades that the planner makes for one drone in one transition:**
+
+- They end on time, in the color that the drone arrives in.
+- If the drone is dark at both ends, they keep it dark.
+- Otherwise, if they're given a travel color, they show it from a second after the start to a second
+  before the end.
+
+Giving them the right travel color, and joining them into a flight, are only tested.
 
 ## What's checked on every run
 
 The rest of the planner isn't proved. Its packed flights are audited each time, so a slip there
-can't get an unsafe show accepted.
+can't get an unsafe show accepted. The audit doesn't check travel colors or dimming: between
+pictures, a drone that's lit at either end may show any color and still be accepted.
 
 ## What's only tested
 
@@ -185,5 +190,5 @@ can't get an unsafe show accepted.
   area and without, using none of the program's code.
 - That a folder with a report has that report's flights, even after a kill, a power cut or two
   commands at once.
-- Reading a show's text, the layout of the pads, the views, the files' names, and which files
-  are cleared away.
+- Reading a show's text, the layout of the pads, the views, what `trace` prints, the files' names,
+  and which files are cleared away.
