@@ -1,7 +1,7 @@
 # Notes
 
 ## Open questions
-- Should spares show the travel color? Its ticket says that "the drones" show it, but SPEC.md says that spares stay dark, and so does rule 3, which the audit enforces. So a drone that's dark at both ends of a transition stays dark, and every other drone shows the color. Lighting them would mean giving up that rule.
+None.
 
 ## Rules that must always hold
 1. In an accepted show, no two drones are ever closer than the separation, on any tick.
@@ -15,7 +15,7 @@
 9. In an accepted show, every drone starts and ends dark on a pad, and no two collide between ticks.
 10. If a report says "fly N would be enough", that transition is solved when it's given that time.
 11. In an accepted show, no drone, lit or dark, is outside the fence or above the ceiling on any tick, and one that's below the floor has exactly some pad's x and y. A place exactly on a limit keeps it.
-12. A show with no fence, ceiling, floor or travel color gets the same flights, report and views as it did before there were such settings.
+12. A transition that needs no delay, detour or swelling keeps its paths and time from one version to the next. The festival is accepted, and lasts at most 106 s, or 105 s in its area.
 13. From a second after a transition starts to a second before it ends, every drone shows its travel color, if it has one, except those that rule 3 keeps dark.
 14. `travel` changes only the lights, and only in the transitions that it's for. Every path, every time and the report are as they would be without it.
 

@@ -25,7 +25,7 @@ in lockstep, 32 ticks a second, and accepts the show only if every tick keeps yo
 
 `check` audits a folder's flight files against a show, and `trace` prints one flight as CSV. The exit
 code is 0 for an accepted show, 1 for a rejected one, and 2 for bad input or a file that can't be read
-or written.
+or written. Bad input leaves an earlier plan in the folder untouched, with its report and flights.
 
 The example has 300 drones and six pictures. It's planned in under a second, and its largest flight
 is 534 bytes. The largest fleet, 4,000 drones, takes from ten seconds to a few minutes. It needs
@@ -61,7 +61,7 @@ about 1 GB for a 10-minute transition, and one transition is planned on each cor
 | `separation M` | The least distance between drones, from 0.1 to 10. |
 | `speed M` | In meters a second, from 0.1 to 16 times the separation. |
 | `climb M`, `descent M` | Optional limits on the vertical speed. |
-| `audience X Y Z` | Optional. Where the views are seen from. |
+| `audience X Y Z` | Optional. Where the views are seen from. It's only a viewpoint, and only a flight area keeps drones away from it. |
 | `fence X Y X Y X Y ...` | Optional. No drone goes outside this outline. It's convex, with 3 to 16 corners within 1 km along each axis, listed either way round. |
 | `ceiling M` | Optional, from 0.1 to 1000. No drone goes higher. |
 | `floor M` | Optional, from 0.1 to 1000. A drone that's lower is exactly over a pad, so drones take off and land vertically. |
@@ -81,8 +81,8 @@ about 1 GB for a 10-minute transition, and one transition is planned on each cor
 **A travel color** takes the place of the usual dimming between pictures. Drones fade evenly to it in
 the first second, keep it at full strength, and fade to the color that they arrive in during the last
 second. So with `fly 2` it's reached for one tick only. A drone that's dark at both ends of the
-transition, such as a spare, stays dark. The color changes no path, time or report, and `check`
-doesn't compare it with the show's text.
+transition stays dark. So spares show no travel color, and a drone on a `#000000` point counts as
+dark. The color changes no path, time or report, and `check` doesn't compare it with the show's text.
 
 **Acceleration isn't limited.** Drones ease in and out of every move, but nothing checks by how much.
 The example reaches about 1 g, and a fast show can be accepted with many times that.
@@ -175,8 +175,8 @@ pictures, a drone that's lit at either end may show any color and still be accep
   misses.
 - That "fly N would be enough" is true. Generated shows, and two of 300 drones, are planned again with
   the times in their reports, and have to be accepted.
-- That the planner keeps to the area and finds room for spares, and that a show with no area or
-  travel color gets the flights that it always did.
+- That the planner keeps to the area and finds room for spares, and that a transition with no delay,
+  detour or swelling gets the paths and the time that it always did.
 - That each transition gets its own travel color and fades evenly to and from it, and that nothing
   else changes. Generated shows are planned with and without, and compared with a model on every tick.
 - The figures in a report's `area:` line. The Python script below works them out too.

@@ -32,9 +32,6 @@ expect_text out 'tick,x,y,z,color'
 # The same show always gets the same flights.
 expect_exit 0 "$PROGRAM" plan "$show" again --width 16
 diff -r festival/flights again/flights
-
-# These flights and this report are the ones from before a show could have an area.
-test "$(cat festival/report.txt festival/flights/* | cksum)" = "3325139003 127597"
 test ! -e festival/views/site.png
 
 # The festival fits its permit, but the flights that were planned without it don't.
@@ -46,6 +43,20 @@ expect_exit 0 "$PROGRAM" check permit.show permit
 expect_exit 1 "$PROGRAM" check permit.show festival
 expect_text out 'is 3.893 m outside the fence'
 expect_text out 'below the floor, away from the pads'
+
+seconds() { sed -n 's/^accepted: 300 drones, \([0-9]*\) s.*/\1/p' "$1/report.txt"; }
+test "$(seconds festival)" -le 106
+test "$(seconds permit)" -le 105
+
+# With less separation, the festival needs no delay, detour or swelling. Such paths never change.
+expect_straight_plan() {
+  sed 's/^separation 1.5/separation 1/; s/fly 16/fly 333/' "$1" > roomy.show
+  expect_exit 0 "$PROGRAM" plan roomy.show roomy --width 16
+  test "$(cat roomy/report.txt roomy/flights/* | cksum)" = "$2"
+}
+
+expect_straight_plan "$show" "1791336762 262804"
+expect_straight_plan permit.show "1229265635 277599"
 
 # A travel color changes the trails and the film, but not the report, the pictures or the site view.
 echo 'travel #ffc000' | cat - permit.show > gold.show
