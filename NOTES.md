@@ -18,6 +18,7 @@ None.
 12. A transition that needs no delay, detour or swelling keeps its paths and time from one version to the next. The festival is accepted, and lasts at most 106 s, or 105 s in its area.
 13. From a second after a transition starts to a second before it ends, every drone shows its travel color, if it has one, except those that rule 3 keeps dark.
 14. `travel` changes only the lights, and only in the transitions that it's for. Every path, every time and the report are as they would be without it.
+15. A transition that's solved with no `fly` is solved with any `fly` that's at least as long as it then takes.
 
 ## Other rules
 - Drones start dark on a square of pads around the origin, two separations apart. The show ends with a landing, in which a drone may take any pad.

@@ -107,6 +107,12 @@ such time, it says `the area may be too tight`. That's likeliest when a picture'
 separation apart and it spans the area, so that it can't swell. Failing is slow for a large fleet:
 in such an area, 1,000 drones took 15 seconds and 4,000 took 11 minutes.
 
+**The search may miss a solution,** so an area that's called too tight may have room. That goes for
+the landing too, which has no `fly` to try. If the search fails in the time that you gave, the planner
+tries its own pace and the 12 shortest times that the speed limits allow, or fewer for a large fleet
+or a long trip. If a quicker one works, the drones arrive early and wait. So once a transition is
+solved in one of those times, or in an advised one, more time never breaks it.
+
 **Spares** wait in a wall behind the picture if all of it fits, and otherwise at free places near the
 picture's middle or over the pads. If `plan` found no room for them, it would name the picture, exit
 with 2 and leave the folder's files alone. But that takes a pad or a point outside the area, which is

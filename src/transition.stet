@@ -33,8 +33,11 @@ const hasty_turns_per_drone = 3
 const last_turns_per_drone = 20
 const extra_turns = 300
 
-// In an area, a transition that's still unsolved is tried again at these multiples of its time.
-// That seldom helps and a failed search is slow, so there's a limit on its drones times its beats.
+// Whether a search succeeds is partly luck, so an unsolved transition is tried in other times: the
+// shortest whole seconds that it could take, and multiples of its usual time. A failed search is
+// slow, so there are limits on its size, which is its drones times its beats.
+const short_times = 12
+const short_times_total_size = 50_000
 const slowdowns = [2, 4]
 const largest_slow_search = 20_000
 
@@ -76,7 +79,6 @@ pub fn plan(starts: [Point], ends: [Point], limits: Limits, fly: TransitionTicks
   var sure_beats: Int? = outlines[outlines.size - 1].beats()
 
   // In an area even full swelling may not do, so the only time to promise is one that has worked.
-  // It's found in the same way whatever `fly` is, and used whenever `fly` is at least that long.
   if not limits.area.is_open() and not chosen.is_solved {
     if find_way(outlines, limits, given) is some(way) {
       sure_beats = way.beats
@@ -132,24 +134,43 @@ fn attempt(outlines: [Outline], limits: Limits, given: Int?) -> Attempt {
   panic("the last outline returns")
 }
 
-// Looks for a solution at the planner's own pace, and then at slower ones, which leave more room
-// for delays and detours. `failed` is a time that has been tried already.
-fn find_way(outlines: [Outline], limits: Limits, failed: Int?) -> Attempt? {
+// Looks for a solution after `given` has failed. If it finds none that fits in that time, it
+// returns the one that the transition gets with no time given.
+fn find_way(outlines: [Outline], limits: Limits, given: Int?) -> Attempt? {
   if outlines[0].fewest_beats() > max_beats { return none }
+  available = given else max_beats
+  var too_slow: Attempt? = none
+  for time in times_to_try(outlines) {
+    if time == given { continue }
+    if too_slow is not none and time is some(beats) and beats > available { break }
+    way = attempt(outlines, limits, time)
+    if not way.is_solved { continue }
+    if way.beats <= available { return way }
+    too_slow = way
+  }
+
+  too_slow
+}
+
+// Returns none, for the planner's own pace, and then other times from the shortest up. They mustn't
+// depend on `fly`, so that a solution in one of them is found again for any `fly` that it fits in.
+fn times_to_try(outlines: [Outline]) -> List<Int?> {
+  drones = outlines[0].starts.size
+  shortest = max(outlines[0].fewest_beats(), min_trip_beats).round_up(beats_per_second)
+  var times = List<Int>(), total_size = 0
+  for beats in shortest..=max_beats by beats_per_second {
+    total_size += drones * beats
+    if times.size == short_times or total_size > short_times_total_size { break }
+    times.push(beats)
+  }
+
   usual = outlines[outlines.size - 1].relaxed_beats()
-  var times: List<Int?> = [none]
   for slowdown in slowdowns {
     beats = min(slowdown * usual, max_beats)
-    if beats * outlines[0].starts.size <= largest_slow_search { times.push_unique(beats) }
+    if drones * beats <= largest_slow_search { times.push_unique(beats) }
   }
 
-  for time in times {
-    if time == failed { continue }
-    way = attempt(outlines, limits, time)
-    if way.is_solved { return way }
-  }
-
-  none
+  [none] + times.sorted().map(beats => some(beats))
 }
 
 fn Attempt.summary(self, sure_beats: Int?) -> Summary {
