@@ -7,7 +7,7 @@ import random { Rng }
 import ./airspace { Airspace, Stretch, play, ticks_outside }
 import ./route { Route }
 import ./show { Limits }
-import ./space { Point, Vector }
+import ./space { Point, Vector, no_offset }
 
 const delays_per_turn = 6
 const detours_per_turn = 26
@@ -120,8 +120,7 @@ fn Search.retimed(edit self, route: Route) -> Route {
 // boldness grows, that rises to three separations.
 fn Search.detoured(edit self, route: Route, first: Route, boldness: Int) -> Route {
   reach = @rng.between(1, @limits.separation * min(8 + boldness, 48) / 16)
-  nudge =
-    Vector(@rng.between(-reach, reach), @rng.between(-reach, reach), @rng.between(-reach, reach))
+  nudge = Vector(@stray(reach), @stray(reach), @stray(reach))
 
   var changed = if @rng.below(4) == 0 { @retimed(route) } else { route }
   which = @rng.below(4)
@@ -133,8 +132,18 @@ fn Search.detoured(edit self, route: Route, first: Route, boldness: Int) -> Rout
     changed.end_aside = @near(route.end, first.end_aside, route.end_aside.plus(nudge))
   }
 
-  changed.ramp = @rng.between(route.beats.ceil_div(8), route.beats.ceil_div(2))
+  // A drone that's swelling with its neighbors may have to stay in step with them.
+  is_straight = route.start_aside == no_offset and route.end_aside == no_offset
+  if is_straight or @rng.below(2) == 0 {
+    changed.ramp = @rng.between(route.beats.ceil_div(8), route.beats.ceil_div(2))
+  }
+
   changed
+}
+
+// Returns a nudge along one axis. It's often 0, since a grid may have no room along that one.
+fn Search.stray(edit self, reach: Int) -> Int {
+  if @rng.below(3) == 0 { 0 } else { @rng.between(-reach, reach) }
 }
 
 // Moves the main trip toward the middle of the fence, at one end or both. In a sharp corner, hardly
