@@ -467,3 +467,55 @@ test "a travel color that's badly written, or is set twice, is refused" with sce
     expect run_command("plan a.show out") == refusal("a.show:{complaint}")
   })
 }
+
+// Returns a show whose second picture is 12 m behind its first, and would be slow to swell.
+fn pair_under_star(descent: Int, fly: Int) -> Text {
+  """
+    drones 3
+    separation 1.5
+    speed 8
+    descent {descent}
+    picture a
+    line 0 0 10 1.5 0 10 2 #ffffff
+    point 0 0 120 #ffffff
+    picture b
+    fly {fly}
+    line 0 12 10 1.5 12 10 2 #ffffff
+    point 0 12 120 #ffffff
+    """
+}
+
+test "the advised time leaves out a swelling that isn't needed" with scenarios {
+  set_time_limit(120s)
+  (descent, landing) = each((4, 52), (1, 218))
+  stdout = """
+    1. launch -> a: ok, flies 26 s from 0 s
+    2. a -> b: UNSOLVED, flies 2 s from 31 s
+       at tick 1023 (31.96 s), drone 1 flies at 8.992 m/s, and the limit is 8.000
+       fly 3 would be enough
+    3. b -> landing: ok, flies {landing} s from 38 s
+    rejected: 1 of 3 transitions unsolved
+
+    """
+
+  with_tool(() => {
+    write_file("a.show", pair_under_star(descent, fly: 2))
+    expect run_command("plan a.show out --width 16") == CommandResult { exit_code: 1, stdout }
+  })
+}
+
+test "and that time is enough" with scenarios {
+  set_time_limit(120s)
+  stdout = """
+    1. launch -> a: ok, flies 26 s from 0 s
+    2. a -> b: ok, flies 3 s from 31 s
+    3. b -> landing: ok, flies 218 s from 39 s
+    accepted: 3 drones, 257 s, 8225 ticks checked, largest flight 602 bytes
+
+    """
+
+  with_tool(() => {
+    write_file("a.show", pair_under_star(descent: 1, fly: 3))
+    expect run_command("plan a.show out --width 16") == CommandResult { stdout }
+  })
+}

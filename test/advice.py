@@ -40,6 +40,9 @@ def main():
     follow_advice(festival, [2] * 6)
     follow_advice("fence -36 -30 36 -30 36 30 -36 30\nceiling 63\nfloor 10\n" + festival, [2] * 6)
 
+    # With no `fly`, the koi takes 5 s.
+    assert "fly 5 would be enough" in plan(festival, [20, 3, 16, 6, 6, 4]).stdout
+
     # These drones are fast enough, and lack only the time to make room for each other.
     blocks = "drones 300\nseparation 1.5\nspeed 24\n"
     blocks += block("cube", -4.5, 9, 7, 6, 7) + block("slab", -7, 9, 10, 6, 5)
