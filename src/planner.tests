@@ -216,6 +216,14 @@ test "a floor that takes longer to reach than a transition can is reported" {
   expect report_on(settings, ["point 0 0 1000 #ffffff"], [600]).contains("it may need 1615 s")
 }
 
+// With its allowance for rounding, the planner would like 630 s for this climb, which needs 585.
+test "a transition that's solved in the longest time is advised to take no longer" {
+  settings = "drones 1\nseparation 1\nspeed 5\nclimb 1\n{each("", "floor 300")}"
+  high: List<Text> = ["point 0 0 390 #ffffff"]
+  expect report_on(settings, high, [2]).contains("fly 600 would be enough")
+  expect report_on(settings, high, [600]).contains("\naccepted: ")
+}
+
 test "a picture can have points on the corners and the sides of a sharp fence" {
   (a, b, c) = each(
     ((14, 15), (-30, -26), (29, 13)),

@@ -88,6 +88,23 @@ test "the advised time has room for full swelling, so it needs no luck in the se
   expect outline.beats() * ticks_per_beat <= advised_ticks(hurried)
 }
 
+test "the advised time is enough, and no longer than the planner's own" (seed: u32) {
+  set_time_limit(120s)
+  var rng = random.new(seed)
+  area = if rng.below(2) == 0 { Area {} } else { Area { ceiling: 9000 } }
+  limits = Limits { ..usual_limits, speed: rng.between(500, 1500), area }
+  starts = tight_formation(edit rng, limits.separation)
+  ends = tight_formation(edit rng, limits.separation)
+  hurried = plan(starts, ends, limits, 2 * 32)
+  if can_be_flown(hurried.routes, limits) { return }
+
+  advised = advised_ticks(hurried)
+  expect advised <= 16 * plan(starts, ends, limits, none).routes[0].beats
+  for ticks in [advised, advised + 32 * rng.between(1, 4)] {
+    expect can_be_flown(plan(starts, ends, limits, ticks).routes, limits)
+  }
+}
+
 test "a lone drone that stays put" {
   here = [Point(0, 0, 0)]
   expect plan(here, here, usual_limits, none).routes[0].segments() == [:hover(64)]
