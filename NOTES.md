@@ -13,7 +13,7 @@ None.
 7. A damaged flight file is refused, and never crashes the reader.
 8. Each flight of a long, crowded show fits in a few kilobytes: 4 KB for 300 drones and 30 pictures in 15 minutes.
 9. In an accepted show, every drone starts and ends dark on a pad, and no two collide between ticks.
-10. If a report says "fly N would be enough", that transition is solved when it's given that time.
+10. If a report says "fly N would be enough", that transition is solved when it's given that time. If it's solved with no `fly`, it's advised to take no longer than it does then.
 11. In an accepted show, no drone, lit or dark, is outside the fence or above the ceiling on any tick, and one that's below the floor has exactly some pad's x and y. A place exactly on a limit keeps it.
 12. A transition that needs no delay, detour or swelling keeps its paths and time from one version to the next. The festival is accepted, and lasts at most 106 s, or 105 s in its area.
 13. From a second after a transition starts to a second before it ends, every drone shows its travel color, if it has one, except those that rule 3 keeps dark.
@@ -27,7 +27,8 @@ None.
 - A drone on a `#000000` point counts as dark, so it shows no travel color on its way from or to a pad, a spare's place or another such point.
 - If delays and detours can't clear a transition, its formations swell before the trip and shrink after it, when there's time for that. In an area, a formation moves away from the edges to swell, and swells less along an axis that has no room.
 - With a floor, the whole fleet climbs to it together and stops before it sets off, and it lands in the same way. No drone goes below it in between.
-- In an area, if a transition can't be solved in its `fly` but can in less, the drones arrive early and wait, dimmed or in the travel color. One that needs more than 600 s is still told "it may need N s".
+- Drones that arrive early wait dimmed, or in the travel color.
+- A transition that needs more than 600 s is told "it may need N s", even in an area.
 - Places are whole millimeters, so a drone that starts or ends on a slanted side of the fence may get a detour. A point in a needle-sharp corner may be out of reach, by 0.001 m.
 - The search for delays and detours has a budget, so a transition that's reported as unsolved may still have a solution.
 - The same show always gets the same flights.

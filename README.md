@@ -101,8 +101,9 @@ Its report then ends with a line that covers every drone on every tick, rounded 
 
     area: highest 62.000 m, nearest to the fence 1.800 m
 
-**Time.** The first picture's `fly` includes the climb to the floor. In an area, a report says `fly N
-would be enough` only once the planner has solved the transition in that time. If it has found no
+**Time.** The first picture's `fly` includes the climb to the floor. When a report says `fly N would be
+enough`, N is no longer than the transition takes with no `fly`, though less may do. In an area, it
+says that only once the planner has solved the transition in that time. If it has found no
 such time, it says `the area may be too tight`. That's likeliest when a picture's points are barely a
 separation apart and it spans the area, so that it can't swell. Failing is slow for a large fleet:
 in such an area, 1,000 drones took 15 seconds and 4,000 took 11 minutes.

@@ -7,6 +7,7 @@
 //
 // If there's a floor, all that happens above it. The fleet climbs to it from the pads, or descends
 // from it to them, vertically and in step.
+import ./airspace { Stretch, play }
 import ./auction
 import ./flight { TransitionTicks, max_transition_ticks }
 import ./route { Route, beats_needed, beats_per_second, ticks_per_beat }
@@ -76,14 +77,16 @@ pub fn plan(starts: [Point], ends: [Point], limits: Limits, fly: TransitionTicks
   given = fly.map(ticks => ticks / ticks_per_beat)
 
   var chosen = attempt(outlines, limits, given)
-  var sure_beats: Int? = outlines[outlines.size - 1].beats()
+  swollen_beats = outlines[outlines.size - 1].beats()
+  var sure_beats: Int? = swollen_beats
 
-  // In an area even full swelling may not do, so the only time to promise is one that has worked.
-  if not limits.area.is_open() and not chosen.is_solved {
+  // A time that has worked can be promised. So can the time for full swelling, but not in an area,
+  // which may have no room for that.
+  if not chosen.is_solved {
     if find_way(outlines, limits, given) is some(way) {
-      sure_beats = way.beats
+      sure_beats = if limits.area.is_open() { min(way.beats, swollen_beats) } else { way.beats }
       if way.beats <= (given else max_beats) { chosen = way }
-    } else if outlines[outlines.size - 1].beats() <= max_beats {
+    } else if swollen_beats <= max_beats {
       sure_beats = none
     }
   }
@@ -120,7 +123,7 @@ fn attempt(outlines: [Outline], limits: Limits, given: Int?) -> Attempt {
     turns = if index == last { last_turns_per_drone } else { hasty_turns_per_drone }
     is_clear = untangle(edit routes, limits, turns * routes.size + extra_turns)
     if is_clear or index == last {
-      is_solved = is_clear and beats >= outline.fewest_beats()
+      is_solved = is_clear and outline.is_slow_enough(routes, beats, limits)
       return Attempt {
         beats,
         routes,
@@ -137,7 +140,9 @@ fn attempt(outlines: [Outline], limits: Limits, given: Int?) -> Attempt {
 // Looks for a solution after `given` has failed. If it finds none that fits in that time, it
 // returns the one that the transition gets with no time given.
 fn find_way(outlines: [Outline], limits: Limits, given: Int?) -> Attempt? {
-  if outlines[0].fewest_beats() > max_beats { return none }
+  straight = outlines[0]
+  if not straight.is_slow_enough(straight.routes(max_beats), max_beats, limits) { return none }
+
   available = given else max_beats
   var too_slow: Attempt? = none
   for time in times_to_try(outlines) {
@@ -206,8 +211,9 @@ type Outline {
   ends: List<Point>,
   start_asides: List<Vector>,
   end_asides: List<Vector>,
-  lift: Int,  // to get from the pads to the floor, or back
-  lead: Int,  // to swell
+  vertical: Vector,  // the lift's move
+  lift: Int,         // to get from the pads to the floor, or back
+  lead: Int,         // to swell
   trip: Int,
   tail: Int,  // to shrink
 }
@@ -233,7 +239,7 @@ fn Outline.new(origins: [Point], goals: [Point], limits: Limits, swelling: Int) 
 
   lead = if start_asides.all(aside => aside == no_offset) { 0 } else { ramp }
   tail = if end_asides.all(aside => aside == no_offset) { 0 } else { ramp }
-  Outline { starts, ends, start_asides, end_asides, lift, lead, trip, tail }
+  Outline { starts, ends, start_asides, end_asides, vertical, lift, lead, trip, tail }
 }
 
 fn Outline.fewest_beats(self) -> Int { @lift + @lead + @trip + @tail }
@@ -259,4 +265,14 @@ fn Outline.routes(self, all_beats: Int) -> List<Route> {
     start_aside: @start_asides[i],
     end_aside: @end_asides[i],
   })
+}
+
+// Returns whether the routes and the lift keep the speed limits. They may even in less than the
+// fewest beats, which allow for the worst rounding.
+fn Outline.is_slow_enough(self, routes: [Route], all_beats: Int, limits: Limits) -> Bool {
+  if all_beats >= @fewest_beats() { return true }
+  start = Point(0, 0, max(-@vertical.z, 0))
+  lifts = in_step([start], [start.plus(@vertical)], all_beats - routes[0].beats)
+  var path = List<Stretch>()
+  (lifts + routes).all(route => play(route, limits, edit path))
 }

@@ -77,7 +77,7 @@ test "full swelling keeps the limits with no search at all" (seed: u32, is_small
   expect can_be_flown(outline.routes(outline.beats()), limits)
 }
 
-test "the advised time has room for full swelling, so it needs no luck in the search" (seed: u32) {
+test "the advised time is no longer than full swelling takes" (seed: u32) {
   var rng = random.new(seed)
   limits = Limits { ..usual_limits, speed: rng.between(300, 6000) }
   starts = tight_formation(edit rng, limits.separation)
@@ -85,7 +85,7 @@ test "the advised time has room for full swelling, so it needs no luck in the se
   hurried = plan(starts, ends, limits, 2 * 32)
   matched = hurried.destinations.map(index => ends[index])
   outline = Outline(starts, matched, limits, sure_swelling)
-  expect outline.beats() * ticks_per_beat <= advised_ticks(hurried)
+  expect advised_ticks(hurried) <= outline.beats().round_up(2) * ticks_per_beat
 }
 
 test "the advised time is enough, and no longer than the planner's own" (seed: u32) {
