@@ -5,6 +5,8 @@ import os
 import subprocess
 from pathlib import Path
 
+from shows import is_accepted, plan, settings, sheet
+
 # Sheets and blocks with little or no room: a width, a depth, a height and a spacing in meters.
 SHAPES = [(15, 1, 20, 1.6), (30, 1, 9, 1.6), (7, 6, 7, 1.5), (20, 1, 15, 1.55), (10, 3, 10, 1.7)]
 
@@ -35,6 +37,13 @@ def check_sizes(name, show, minutes, largest, average):
     assert sum(sizes) <= average * len(sizes), f"{name}: they average {sum(sizes) // len(sizes)}"
 
 
+def check_alternating(first, second, hold):
+    show = settings(300) + f"{first}hold {hold}\n{second}hold {hold}\n" * 15
+    assert is_accepted(plan(show)), first + second
+    largest = max(file.stat().st_size for file in Path("out/flights").iterdir())
+    assert largest <= 4096, f"{first}{second}the largest flight has {largest} bytes"
+
+
 # 4 KB is the rule. Each average is up to 5% above today's, so that smaller growth is noticed too.
 check_sizes("busy", show_text(300, 30, ["hold 22"]), minutes=15, largest=4096, average=3050)
 check_sizes("slow", show_text(48, 3, ["fly 600"]), minutes=30, largest=4096, average=2700)
@@ -43,3 +52,7 @@ check_sizes("slow", show_text(48, 3, ["fly 600"]), minutes=30, largest=4096, ave
 AREA = "fence -27 -27 34 -27 34 27 -27 27\nceiling 48.4\nfloor 9\n"
 fenced = AREA + show_text(300, 30, ["hold 22"])
 check_sizes("fenced", fenced, minutes=15, largest=4096, average=3050)
+
+# Here most of the time is spent flying, and most drones need a detour.
+for fly in [25, None]:
+    check_alternating(sheet("-20 0 41.6 1.6", 20, 15, fly), sheet("10 30 71.6 1.6", 30, 10, fly), 4)
