@@ -1,3 +1,4 @@
+import random
 import ./area { Area, Corner, Fence }
 import ./helpers { box_fence, can_be_flown, usual_limits }
 import ./space { no_offset }
@@ -40,6 +41,25 @@ test "eight drones cross through one point" {
   }
 
   expect untangle(edit routes, usual_limits, plenty) and can_be_flown(routes, usual_limits)
+}
+
+test "delays and detours leave a route five curves, or two more than one for each 8 s" (seed: u32) {
+  set_time_limit(120s)
+  var rng = random.new(seed), routes = List<Route>()
+  beats = 4 * rng.between(2, 25)  // The straight routes then keep the limit too.
+  for corner in 0..4 {
+    (x, z) = (corner % 2 * 2000, corner / 2 * 2000)
+    routes.push(Route {
+      ..straight(Point(x, 0, z), Point(2000 - x, 0, 2000 - z)),
+      beats,
+      trip: beats,
+    })
+  }
+
+  _ = untangle(edit routes, usual_limits, plenty)
+  for route in routes {
+    expect route.segments().count(segment => segment is :curve(_)) <= max(5, beats / 16 + 2)
+  }
 }
 
 test "the search gives up on drones that end in one place" {

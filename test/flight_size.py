@@ -2,6 +2,7 @@
 """Checks that the flights of long, crowded shows still fit in a few kilobytes."""
 import itertools
 import os
+import random
 import subprocess
 from pathlib import Path
 
@@ -56,3 +57,12 @@ check_sizes("fenced", fenced, minutes=15, largest=4096, average=3050)
 # Here most of the time is spent flying, and most drones need a detour.
 for fly in [25, None]:
     check_alternating(sheet("-20 0 41.6 1.6", 20, 15, fly), sheet("10 30 71.6 1.6", 30, 10, fly), 4)
+
+# The tighter of these have to swell.
+for rng in map(random.Random, range(6)):
+    fly, spacing = rng.randint(18, 29), rng.choice([1.5, 1.55, 1.6, 1.7])
+    first, second = [
+        sheet(f"{rng.randint(-20, 10)} {rng.randint(0, 30)} 50 {spacing}", width, 300 // width, fly)
+        for width in rng.sample([15, 20, 25, 30], 2)
+    ]
+    check_alternating(first, second, hold=29 - fly)
