@@ -11,6 +11,7 @@ import ./space { Point, Vector, no_offset, ticks_per_second }
 const beat_power = 4
 pub const ticks_per_beat = 1 << beat_power
 pub const beats_per_second = ticks_per_second / ticks_per_beat
+pub const longest_curve_beats = 1 << (max_curve_power - beat_power)
 
 // Rounding to millimeters can add this much to a straight move's speed, in millimeters a second.
 const rounding_allowance = 70
@@ -100,3 +101,5 @@ pub fn Route.segments(self) -> List<Segment> {
 
   segments
 }
+
+pub fn Route.curves(self) -> Size { @segments().count(segment => segment is :curve(_)) }

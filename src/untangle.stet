@@ -5,7 +5,7 @@
 // on a slanted side of the fence and is rounded outward, and then it gets a detour too.
 import random { Rng }
 import ./airspace { Airspace, Stretch, play, ticks_outside }
-import ./route { Route }
+import ./route { Route, longest_curve_beats }
 import ./show { Limits }
 import ./space { Point, Vector, no_offset }
 
@@ -19,6 +19,12 @@ const patience = 10
 const widest_detour = 6
 
 const slowest_step_in = 4  // in beats
+
+// A curve packs into about 20 bytes, so 30 transitions of five curves fit in 4 KB. A long route may
+// have a few more than its length calls for. Most timings take too many, and are drawn again.
+const usual_curves = 5
+const extra_curves = 2
+const draws_per_attempt = 16
 
 type Search {
   limits: Limits,
@@ -79,13 +85,14 @@ fn Search.improve(edit self, drone: Size, edit route: Route, round: Int) -> List
   var fewest_outside = ticks_outside(@path, @limits.area)
   if least == 0 and fewest_outside == 0 { return crowded }
 
+  first = @first_routes[drone]
+  max_curves = most_curves(route)
   for attempt in 0..delays_per_turn + detours_per_turn {
-    candidate = if attempt < delays_per_turn {
-      @retimed(route)
-    } else if fewest_outside > 0 and attempt % 2 == 0 and @limits.area.fence is some(fence) {
-      @stepped_in(route, @first_routes[drone], fence.middle())
+    steps_in = attempt >= delays_per_turn and fewest_outside > 0 and attempt % 2 == 0
+    candidate = if steps_in and @limits.area.fence is some(fence) {
+      @stepped_in(route, first, fence.middle())
     } else {
-      @detoured(route, @first_routes[drone], attempt - delays_per_turn + 4 * round)
+      @varied(route, first, attempt, round, max_curves) else continue
     }
 
     if not play(candidate, @limits, edit @path) { continue }
@@ -104,6 +111,33 @@ fn Search.improve(edit self, drone: Size, edit route: Route, round: Int) -> List
 
   if fewest_outside > 0 { crowded.push(drone) }
   crowded
+}
+
+// Returns how many curves a route may have once it's changed.
+fn most_curves(route: Route) -> Int {
+  max(max(usual_curves, route.beats / longest_curve_beats + extra_curves), route.curves())
+}
+
+// Returns the route with a delay or, after a turn's first attempts, a detour.
+fn Search.varied(
+  edit self,
+  route: Route,
+  first: Route,
+  attempt: Int,
+  round: Int,
+  max_curves: Int,
+) -> Route? {
+  for _ in 0..draws_per_attempt {
+    candidate = if attempt < delays_per_turn {
+      @retimed(route)
+    } else {
+      @detoured(route, first, attempt - delays_per_turn + 4 * round)
+    }
+
+    if candidate.curves() <= max_curves { return candidate }
+  }
+
+  none
 }
 
 // Shifts when the main trip begins and ends, each by up to a quarter of the transition.
