@@ -103,3 +103,8 @@ pub fn Route.segments(self) -> List<Segment> {
 }
 
 pub fn Route.curves(self) -> Size { @segments().count(segment => segment is :curve(_)) }
+
+// Returns how many curves a move takes, if no other begins or ends during it.
+pub fn curves_for(beats: Size) -> Size {
+  beats / longest_curve_beats + u64(beats % longest_curve_beats).count_ones()
+}

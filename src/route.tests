@@ -59,6 +59,12 @@ test "a drone that waits or has nowhere to go hovers" {
   expect delayed[0] is :hover(_) and delayed[3] is :hover(_)
 }
 
+test "a move's curves can be counted from its beats" {
+  beats = each(1..70)
+  route = Route { start: Point(0, 0, 0), end: Point(9, 0, 0), beats, delay: 0, trip: beats }
+  expect route.segments().size == curves_for(beats)
+}
+
 test "a move that takes the beats it needs keeps the limits" (
   offset: Offset,
   speeds: (Speed, Speed, Speed),

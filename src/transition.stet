@@ -10,7 +10,7 @@
 import ./airspace { Stretch, play }
 import ./auction
 import ./flight { TransitionTicks, max_transition_ticks }
-import ./route { Route, beats_needed, beats_per_second, ticks_per_beat }
+import ./route { Route, beats_needed, beats_per_second, curves_for, ticks_per_beat }
 import ./show { Limits }
 import ./space { Point, Vector, no_offset }
 import ./swelling { swell }
@@ -21,6 +21,9 @@ const max_beats = max_transition_ticks / ticks_per_beat
 // Even a short move takes this long, so that it doesn't look like a twitch.
 const min_trip_beats = 2 * beats_per_second
 const min_ramp_beats = beats_per_second
+
+// A move takes fewer curves if it lasts a multiple of one of these.
+const round_beats = [1, 2, 4, 8]
 
 // The spacings to swell to, as percentages of the separation, in the order that they're tried. The
 // last has room for √2 and for rounding, even at the smallest separation.
@@ -255,16 +258,38 @@ fn Outline.relaxed_beats(self) -> Int {
 // and the trip are hurried alike.
 fn Outline.routes(self, all_beats: Int) -> List<Route> {
   beats = all_beats - min(@lift, (all_beats * @lift / (@lift + @trip)).clamp(1, all_beats - 1))
+  Timing { lead, trip, tail } = @timing(beats)
   List.filled_by(@starts.size, i => Route {
     start: @starts[i],
     end: @ends[i],
     beats,
-    delay: @lead,
-    trip: beats - @lead - @tail,
-    ramp: max(max(@lead, @tail), 1),
+    delay: lead,
+    trip,
+    ramp: max(max(lead, tail), 1),
     start_aside: @start_asides[i],
     end_aside: @end_asides[i],
   })
+}
+
+data Timing { lead: Int, trip: Int, tail: Int }
+
+// Shares out the beats so that the moves take the fewest curves, which may leave a short pause
+// after the trip. A trip with no swelling always takes them all.
+fn Outline.timing(self, beats: Int) -> Timing {
+  exact = Timing { lead: @lead, trip: beats - @lead - @tail, tail: @tail }
+  if @lead + @tail == 0 { return exact }
+
+  var timings: List<Timing> = [exact]
+  for ramp_step in round_beats {
+    (lead, tail) = (@lead.round_up(ramp_step), @tail.round_up(ramp_step))
+    for trip_step in round_beats {
+      trip = (beats - lead - tail).round_down(trip_step)
+      if trip >= max(@trip, min_trip_beats) { timings.push(Timing { lead, trip, tail }) }
+    }
+  }
+
+  timings.min_by(timing => [timing.lead, timing.trip, timing.tail].sum(move => curves_for(move)))
+    else panic("there's the exact one")
 }
 
 // Returns whether the routes and the lift keep the speed limits. They may even in less than the

@@ -74,7 +74,9 @@ test "full swelling keeps the limits with no search at all" (seed: u32, is_small
   ends = tight_formation(edit rng, limits.separation)
   matched = auction.assign(starts, ends).map(index => ends[index])
   outline = Outline(starts, matched, limits, sure_swelling)
-  expect can_be_flown(outline.routes(outline.beats()), limits)
+  for spare_beats in [0, rng.between(1, 12)] {
+    expect can_be_flown(outline.routes(outline.beats() + spare_beats), limits)
+  }
 }
 
 test "the advised time is no longer than full swelling takes" (seed: u32) {
@@ -130,7 +132,7 @@ test "a time that has worked in an area is enough, and so is any longer one" (se
 
 // With these seeds, the search fails in 6 s and succeeds at the planner's own pace.
 test "a quicker solution is used for a longer time, and the drones then wait" {
-  var rng = random.new(each(1892, 2097, 2937))
+  var rng = random.new(each(1892, 2937, 3795))
   area = Area { fence: box_fence(0, 0, 2000, 2000), ceiling: 3000 }
   limits = Limits { ..usual_limits, speed: 1500, area }
   starts = rng.sample(block(3, 3, 2, 1000), 6)

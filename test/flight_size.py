@@ -46,13 +46,13 @@ def check_alternating(first, second, hold):
 
 
 # 4 KB is the rule. Each average is up to 5% above today's, so that smaller growth is noticed too.
-check_sizes("busy", show_text(300, 30, ["hold 22"]), minutes=15, largest=4096, average=3050)
-check_sizes("slow", show_text(48, 3, ["fly 600"]), minutes=30, largest=4096, average=2700)
+check_sizes("busy", show_text(300, 30, ["hold 22"]), minutes=15, largest=4096, average=2880)
+check_sizes("slow", show_text(48, 3, ["fly 600"]), minutes=30, largest=4096, average=2630)
 
 # Here the pictures reach the ceiling and the floor.
 AREA = "fence -27 -27 34 -27 34 27 -27 27\nceiling 48.4\nfloor 9\n"
 fenced = AREA + show_text(300, 30, ["hold 22"])
-check_sizes("fenced", fenced, minutes=15, largest=4096, average=3050)
+check_sizes("fenced", fenced, minutes=15, largest=4096, average=2880)
 
 # Here most of the time is spent flying, and most drones need a detour.
 for fly in [25, None]:
