@@ -11,7 +11,7 @@ None.
 5. A flight plays back exactly on the curves that were packed, with no drift, however long it is.
 6. Every transition that couldn't be solved is named in the report, and every fault that's reported is real, at its tick and for its drones.
 7. A damaged flight file is refused, and never crashes the reader.
-8. Each flight of a long, crowded show fits in a few kilobytes: 4 KB for 300 drones and 30 pictures in 15 minutes.
+8. Each flight of a long, crowded show fits in a few kilobytes: 4 KB for 300 drones and 30 pictures in 15 minutes, within the limit that README.md gives. No show is refused for its size.
 9. In an accepted show, every drone starts and ends dark on a pad, and no two collide between ticks.
 10. If a report says "fly N would be enough", that transition is solved when it's given that time. If it's solved with no `fly`, it's advised to take no longer than it does then.
 11. In an accepted show, no drone, lit or dark, is outside the fence or above the ceiling on any tick, and one that's below the floor has exactly some pad's x and y. A place exactly on a limit keeps it.
@@ -25,7 +25,7 @@ None.
 - Spare drones wait in a wall four separations behind the picture. If any of that wall would be outside the fence, above the ceiling or below the floor, even over a pad, they wait elsewhere in the area. They then keep two separations from the picture, or as little as one if they must, and may be in front of it.
 - In a transition with no travel color, lit drones dim to 40%. A drone that becomes a spare takes a second to fade out, and one that joins the next picture lights up on its way.
 - A drone on a `#000000` point counts as dark, so it shows no travel color on its way from or to a pad, a spare's place or another such point.
-- If delays and detours can't clear a transition, its formations swell before the trip and shrink after it, when there's time for that. In an area, a formation moves away from the edges to swell, and swells less along an axis that has no room.
+- If delays and detours can't clear a transition, its formations swell before the trip and shrink after it, when there's time for that. The drones may then pause for under 4 s after the trip. In an area, a formation moves away from the edges to swell, and swells less along an axis that has no room.
 - With a floor, the whole fleet climbs to it together and stops before it sets off, and it lands in the same way. No drone goes below it in between.
 - Drones that arrive early wait dimmed, or in the travel color.
 - A transition that needs more than 600 s is told "it may need N s", even in an area.

@@ -28,8 +28,21 @@ code is 0 for an accepted show, 1 for a rejected one, and 2 for bad input or a f
 or written. Bad input leaves an earlier plan in the folder untouched, with its report and flights.
 
 The example has 300 drones and six pictures. It's planned in under a second, and its largest flight
-is 534 bytes. The largest fleet, 4,000 drones, takes from ten seconds to a few minutes. It needs
+is 506 bytes. The largest fleet, 4,000 drones, takes from ten seconds to a few minutes. It needs
 about 1 GB for a 10-minute transition, and one transition is planned on each core at once.
+
+**Flight sizes.** With 300 drones and 30 pictures in 15 minutes, a flight fits in 4,096 bytes as long
+as its curves average at most 100 bytes a transition. That's about five curves, which is what the
+planner aims for, however crowded the pictures are. A curve lasts ½, 1, 2, 4 or 8 s, and usually takes
+16 to 22 bytes, or up to 28 if it covers more than 25 m or so along each axis. So such a show can still
+be too large if most of its transitions are:
+
+- long, slanting trips in times that take five curves or more, such as `fly 27`. With 30 straight
+  trips of 1.5 km, a flight has 4,216 bytes. A multiple of 8 s takes the fewest curves.
+- swellings with no time to spare, which can take a dozen curves. A longer `fly` cures that.
+
+No flight of such a show can reach 20 KB. Longer shows have larger flights, and none is refused for
+its size. The report gives the largest.
 
 ## Writing a show
 
@@ -187,9 +200,8 @@ pictures, a drone that's lit at either end may show any color and still be accep
 - That each transition gets its own travel color and fades evenly to and from it, and that nothing
   else changes. Generated shows are planned with and without, and compared with a model on every tick.
 - The figures in a report's `area:` line. The Python script below works them out too.
-- That flights stay small. They have to fit in 4 KB for a crowded 15-minute show of 300 drones and 30
-  pictures, with an area or without, and for one with three 10-minute transitions. Longer shows have larger flights, and none
-  is refused for its size.
+- That flights stay small. They have to fit in 4 KB for ten crowded shows of 300 drones and 30
+  pictures, one of them in an area, and for one with three 10-minute transitions.
 - That a report gives the worst fault of each kind, which is compared with a plain model, and how it
   words its faults, its times and its totals.
 - That unpacking undoes packing, that a damaged file is refused, and that files which fit the show

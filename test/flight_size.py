@@ -66,3 +66,8 @@ for rng in map(random.Random, range(6)):
         for width in rng.sample([15, 20, 25, 30], 2)
     ]
     check_alternating(first, second, hold=29 - fly)
+
+# This is README.md's show that doesn't fit, which is accepted all the same.
+far = sheet("-500 -500 400 25", 20, 15, 27) + "hold 1\n" + sheet("500 500 1000 25", 20, 15, 27)
+report = plan("drones 300\nseparation 10\nspeed 160\n" + f"{far}hold 1\n" * 15)
+assert report.endswith("856 s, 27393 ticks checked, largest flight 4216 bytes\n"), report
