@@ -117,34 +117,62 @@ pub simd fn Airspace.crowding(
 ) -> Int {
   require path.size == @beats.size
 
-  reach = i32(@separation)
-  allowed = @separation * @separation
   var total = 0
   for index, beat in @beats {
-    stretch = path[index]
-    var low = [i32(0); 3], high = [i32(0); 3]
-    for axis in 0..3 {
-      (least, most) = extent(stretch[axis])
-      low[axis] = least - reach
-      high[axis] = most + reach
-    }
+    total += beat.crowding(drone, path[index], @separation, edit crowded)
+    if total >= enough { break }
+  }
 
-    for group, boxes in beat.groups {
-      var near = u64(overlaps(boxes, low, high))
-      while near != 0 {
-        other = group * group_size + masks.first_set_bit(near)
-        near = masks.clear_first_set_bit(near)
-        if other == drone { continue }
-        closest = closest_squared(stretch, beat.stretches[other], @separation)
-        if closest < allowed {
-          // The fixed part favors clearing one miss over easing two.
-          total += allowed / 8 + allowed - closest
-          crowded.push_unique(other)
-        }
+  total
+}
+
+// Returns whether each drone comes too close to another. They all have to be placed.
+//
+// This finishes one beat before it starts the next, since a beat fits in the processor's cache. In
+// a long transition, that's many times quicker than asking for each drone's crowding.
+pub simd fn Airspace.survey(self) -> List<Bool> {
+  var is_crowded = List.filled(@beats[0].stretches.size, false), met = List<Size>()
+  for beat in @beats {
+    for drone, stretch in beat.stretches {
+      if is_crowded[drone] { continue }
+      is_crowded[drone] = beat.crowding(drone, stretch, @separation, edit met) > 0
+      met.clear()
+    }
+  }
+
+  is_crowded
+}
+
+inline fn Beat.crowding(
+  self,
+  drone: Size,
+  stretch: Stretch,
+  separation: Separation,
+  edit crowded: List<Size>,
+) -> Int {
+  reach = i32(separation)
+  allowed = separation * separation
+  var low = [i32(0); 3], high = [i32(0); 3]
+  for axis in 0..3 {
+    (least, most) = extent(stretch[axis])
+    low[axis] = least - reach
+    high[axis] = most + reach
+  }
+
+  var total = 0
+  for group, boxes in @groups {
+    var near = u64(overlaps(boxes, low, high))
+    while near != 0 {
+      other = group * group_size + masks.first_set_bit(near)
+      near = masks.clear_first_set_bit(near)
+      if other == drone { continue }
+      closest = closest_squared(stretch, @stretches[other], separation)
+      if closest < allowed {
+        // The fixed part favors clearing one miss over easing two.
+        total += allowed / 8 + allowed - closest
+        crowded.push_unique(other)
       }
     }
-
-    if total >= enough { break }
   }
 
   total

@@ -41,6 +41,7 @@ test "crowding finds just the drones that a plain search does" (seed: u32) {
   }
 
   expect crowded.sorted() == expected and (total == 0) == expected.is_empty()
+  expect airspace.survey()[drone] != expected.is_empty()
 }
 
 test "exactly the separation is enough, along each axis" {

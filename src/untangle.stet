@@ -35,7 +35,7 @@ type Search {
 }
 
 // Returns whether the routes now all keep the separation and the area. They have to be equally
-// long. No new round begins once the drones have had `max_turns` between them.
+// long. No round begins that would give the drones more than `max_turns` between them.
 pub fn untangle(edit routes: [Route], limits: Limits, max_turns: Int) -> Bool {
   require not routes.is_empty()
 
@@ -47,12 +47,13 @@ pub fn untangle(edit routes: [Route], limits: Limits, max_turns: Int) -> Bool {
     rng: random.new(1),
   }
 
-  for drone, route in routes { search.place(drone, route) }
-
   // Of any two drones that are too close, at least one is a suspect.
-  var suspects = List.filled_by(routes.size, drone => Size(drone))
+  var suspects = search.place_all()
   var to_beat = routes.size, idle_rounds = 0, round = 0, turns = 0
   loop {
+    turns += suspects.size
+    if turns > max_turns { return false }
+
     var stuck = Set<Size>()
     for drone in suspects {
       crowded = search.improve(drone, edit routes[drone], round)
@@ -60,10 +61,9 @@ pub fn untangle(edit routes: [Route], limits: Limits, max_turns: Int) -> Bool {
     }
 
     if stuck.is_empty() { return true }
-    turns += suspects.size
     idle_rounds += 1
     if stuck.size <= to_beat { (to_beat, idle_rounds) = (stuck.size * 9 / 10, 0) }
-    if idle_rounds == patience or turns >= max_turns { return false }
+    if idle_rounds == patience { return false }
 
     suspects = stuck.keys()
     search.rng.shuffle(edit suspects)
@@ -71,9 +71,18 @@ pub fn untangle(edit routes: [Route], limits: Limits, max_turns: Int) -> Bool {
   }
 }
 
-fn Search.place(edit self, drone: Size, route: Route) {
-  _ = play(route, @limits, edit @path)
-  @airspace.place(drone, @path)
+// Returns the drones whose first routes crowd another or leave the area.
+fn Search.place_all(edit self) -> List<Size> {
+  var leaves = List<Bool>()
+  for drone, route in @first_routes {
+    _ = play(route, @limits, edit @path)
+    @airspace.place(drone, @path)
+    leaves.push(ticks_outside(@path, @limits.area) > 0)
+  }
+
+  is_crowded = @airspace.survey()
+  drones = List.filled_by(leaves.size, drone => Size(drone))
+  drones.filter(drone => is_crowded[drone] or leaves[drone])
 }
 
 // Gives one drone its turn, and returns the drones that it then still crowds, and itself if it
