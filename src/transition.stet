@@ -37,9 +37,14 @@ const hasty_turns_per_drone = 3
 const last_turns_per_drone = 20
 const extra_turns = 300
 
+// A search's size is its drones times its beats. One that's small gets all its turns, and none gets
+// more work than a large one.
+const small_search = 50_000
+const large_search = 200_000
+
 // Whether a search succeeds is partly luck, so an unsolved transition is tried in other times: the
 // shortest whole seconds that it could take, and multiples of its usual time. A failed search is
-// slow, so there are limits on its size, which is its drones times its beats.
+// slow, so there are limits on its size.
 const short_times = 12
 const short_times_total_size = 50_000
 const slowdowns = [2, 4]
@@ -123,8 +128,8 @@ fn attempt(outlines: [Outline], limits: Limits, given: Int?) -> Attempt {
     beats = given else outline.relaxed_beats()
     untouched = outline.routes(beats)
     var routes = copy untouched
-    turns = if index == last { last_turns_per_drone } else { hasty_turns_per_drone }
-    is_clear = untangle(edit routes, limits, turns * routes.size + extra_turns)
+    turns_per_drone = if index == last { last_turns_per_drone } else { hasty_turns_per_drone }
+    is_clear = untangle(edit routes, limits, outline.max_turns(turns_per_drone, beats))
     if is_clear or index == last {
       is_solved = is_clear and outline.is_slow_enough(routes, beats, limits)
       return Attempt {
@@ -252,6 +257,14 @@ fn Outline.beats(self) -> Int { @lift + @lead + max(@trip, min_trip_beats) + @ta
 // Adds some slack, so that even the drone with the longest trip can take a delay or a detour.
 fn Outline.relaxed_beats(self) -> Int {
   min((@beats() + @trip / 8).round_up(beats_per_second), max_beats)
+}
+
+// A turn takes time in proportion to the beats. So a search that has spare time gets fewer turns,
+// and does no more work than it would at the outline's own pace.
+fn Outline.max_turns(self, turns_per_drone: Int, beats: Int) -> Int {
+  drones = @starts.size
+  affordable_beats = @relaxed_beats().clamp(small_search / drones, large_search / drones)
+  (turns_per_drone * drones + extra_turns) * min(affordable_beats, beats) / beats
 }
 
 // Returns the routes for a transition that's this long, less its lift. If time is short, the lift
