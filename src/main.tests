@@ -519,3 +519,57 @@ test "and that time is enough" with scenarios {
     expect run_command("plan a.show out --width 16") == CommandResult { stdout }
   })
 }
+
+test "pictures far to each side of the audience get no warning" with scenarios {
+  set_time_limit(120s)
+  var show = "drones 20\nseparation 1.5\nspeed 8\naudience 0 -50 2\n"
+  for (name, x) in [("left", -150), ("middle", 0), ("right", 150)] {
+    show.add("picture {name}\nring {x} 0 30 10 20 #ffd84a\n")
+  }
+
+  stdout = """
+    1. launch -> left: ok, flies 34 s from 0 s
+    2. left -> middle: ok, flies 32 s from 39 s
+    3. middle -> right: ok, flies 32 s from 76 s
+    4. right -> landing: ok, flies 34 s from 113 s
+    accepted: 20 drones, 147 s, 4705 ticks checked, largest flight 411 bytes
+
+    """
+
+  with_tool(() => {
+    write_file("a.show", show)
+    expect run_command("plan a.show out --width 16") == CommandResult { stdout }
+  })
+}
+
+const ahead_and_behind = """
+  drones 1
+  separation 1.5
+  speed 8
+  audience 0 -50 2
+  picture ahead
+  point 0 100 2 #ffd84a
+  picture behind
+  point 0 -100 2 #ffd84a
+  """
+
+test "plan names a picture that's out of view, whether or not the show is accepted" with scenarios {
+  stderr = "lanterns: picture behind has 1 point out of view\n"
+  stdout = """
+    1. launch -> ahead: ok, flies 21 s from 0 s
+    2. ahead -> behind: ok, flies 43 s from 26 s
+    3. behind -> landing: ok, flies 21 s from 74 s
+    accepted: 1 drone, 95 s, 3041 ticks checked, largest flight 299 bytes
+
+    """
+
+  with_tool(() => {
+    write_file("a.show", ahead_and_behind)
+    expect run_command("plan a.show out --width 16") == CommandResult { stdout, stderr }
+    expect run_command("check a.show out") == CommandResult { stdout }
+
+    write_file("a.show", "{ahead_and_behind}\nfly 2")
+    hurried = run_command("plan a.show out --width 16")
+    expect hurried.exit_code == 1 and hurried.stderr == stderr
+  })
+}
