@@ -1,4 +1,8 @@
+import random
+import ./helpers { usual_limits }
+import ./show { Picture, Spot }
 import ./show_file
+import ./space { Vector, dark }
 
 fn camera_for(audience: Str) -> Camera {
   Camera(show_file.parse("""
@@ -37,4 +41,29 @@ test "up is up, and a seat behind the show sees it mirrored" {
 test "a seat in the middle of the show still has a view" {
   camera = camera_for(each("audience 0 0 20", "audience 0 0 0", "audience 10 0 10"))
   expect 0.0 < camera.zoom <= 10.0
+}
+
+fn camera_at(audience: Point, points: [Point]) -> Camera {
+  spots = points.map(at => Spot { at, color: dark })
+  picture = Picture { name: "any", fly: none, hold: 0, spots }
+  Camera(Show { drones: points.size, limits: usual_limits, audience, pictures: [picture] })
+}
+
+test "every point within 80 degrees of the line of sight is in the frame" (seed: u32) {
+  var rng = random.new(seed), points = List<Point>()
+
+  // The points are in pairs around the middle, which the audience faces. tan 80° is over 5.67.
+  middle = Point(rng.between(-300_000, 300_000), rng.between(-90_000, 90_000), 500_000)
+  distance = rng.between(1000, 80_000)
+  reach = rng.between(1, distance * 567 / 100)
+  for _ in 0..rng.between(1, 3) {
+    offset = Vector(rng.between(-reach, reach), 0, rng.between(-reach, reach))
+    points.extend([middle.plus(offset), middle.plus(offset.scaled(-1, 1))])
+  }
+
+  camera = camera_at(middle.plus(Vector(0, -distance, 0)), points)
+  for point in points {
+    seen = camera.see(point) else panic("it's in front of the audience")
+    expect seen.up.abs() <= 0.5 and seen.right.abs() <= 8.0 / 9.0
+  }
 }
