@@ -19,6 +19,7 @@ None.
 13. From a second after a transition starts to a second before it ends, every drone shows its travel color, if it has one, except those that rule 3 keeps dark.
 14. `travel` changes only the lights, and only in the transitions that it's for. Every path, every time and the report are as they would be without it.
 15. A transition that's solved with no `fly` is solved with any `fly` that's at least as long as it then takes.
+16. Every picture is wholly in its view, or `plan` says that it isn't.
 
 ## Other rules
 - Drones start dark on a square of pads around the origin, two separations apart. The show ends with a landing, in which a drone may take any pad.
@@ -41,4 +42,4 @@ None.
 - The report is written last, so a folder that has one is complete. Commands on one folder wait for each other.
 - A report gives only the worst fault of each kind in each transition. The three speed limits are one kind, whose worst fault is the one that's the most times over its limit. A fault during a picture's hold counts against the transition that led to it.
 - The fence, the ceiling and the floor are three kinds of fault. The worst of each has the largest printed amount, and ties go to the earliest tick, then the lowest drone.
-- All the audience's views share one frame, which fits the pictures. A fault outside it gets part of a ring on the nearest edge, or on the bottom one if it's behind the audience.
+- All the audience's views share one frame, which fits the pictures up to its widest angle. A `#000000` point counts as one to fit. A fault outside it gets part of a ring on the nearest edge, or on the bottom one if it's behind the audience.

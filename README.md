@@ -23,6 +23,12 @@ in lockstep, 32 ticks a second, and accepts the show only if every tick keeps yo
 | `views/site.png` | If the show has a flight area, a map for the permit, with y up the page. It has the fence in orange, the pads in green, every drone's path in blue, a red ring at each fault, and a scale. |
 | `views/film.png` | With `--film`, the whole show as an animated PNG, which a browser can play. |
 
+The audience's views share one frame, which faces the middle of all the pictures. It widens to take in
+points up to 80° to each side of that line, and as far above and below. With its margin, its widest
+angle is 170° across and 163° high. For each picture with a point that's still outside it, `plan`
+prints a line on standard error, such as `lanterns: picture sun has 3 points out of view`. That
+changes neither the report nor the exit code.
+
 `check` audits a folder's flight files against a show, and `trace` prints one flight as CSV. The exit
 code is 0 for an accepted show, 1 for a rejected one, and 2 for bad input or a file that can't be read
 or written. Bad input leaves an earlier plan in the folder untouched, with its report and flights.

@@ -11,6 +11,11 @@ const nearest_visible = 100.0
 const margin = 1.15
 const launch_site = Point(0, 0, 0)
 
+// A lens takes in points this far off the line of sight, for each meter along it. These are about
+// 63 and 80 degrees.
+const usual_lens = 2.0
+const widest_lens = 5.68
+
 data Triple { x: F64, y: F64, z: F64 }
 
 fn Triple.dot(self, other: Triple) -> F64 { @x * other.x + @y * other.y + @z * other.z }
@@ -42,10 +47,16 @@ pub fn Camera.new(show: Show) -> Camera {
     Triple { x: F64(bounds.center().x), y: F64(bounds.low.y - 2 * reach), z: eye_height }
   }
 
-  // The launch site is in the frame too, unless that would leave the pictures tiny.
+  // Only a picture calls for the widest lens, and never the launch site.
   aimed = aim(eye, bounds.center())
-  tight = aimed.framing(points)
-  wide = aimed.framing(points + [launch_site])
+  usual = aimed.composing(points, usual_lens)
+  if points.all(point => usual.shows(point)) { usual } else { aimed.composing(points, widest_lens) }
+}
+
+// The launch site is in the frame too, unless that would leave the pictures tiny.
+fn Camera.composing(self, points: [Point], lens: F64) -> Camera {
+  tight = @framing(points, lens)
+  wide = @framing(points + [launch_site], lens)
   if wide.zoom >= tight.zoom / 2.0 { wide } else { tight }
 }
 
@@ -61,12 +72,12 @@ fn aim(eye: Triple, target: Point) -> Camera {
   }
 }
 
-// Zooms to fit the points, as far as a lens could: the frame spans from about 6 to 127 degrees.
-fn Camera.framing(self, points: [Point]) -> Camera {
+// Zooms to fit the points, as far as the lens can. The frame spans at least about 6 degrees.
+fn Camera.framing(self, points: [Point], lens: F64) -> Camera {
   var left = 0.0, right = 0.0, bottom = 0.0, top = 0.0
   for seen in points.filter_map(point => @see(point)) {
-    (left, right) = (min(left, max(seen.right, -2.0)), max(right, min(seen.right, 2.0)))
-    (bottom, top) = (min(bottom, max(seen.up, -2.0)), max(top, min(seen.up, 2.0)))
+    (left, right) = (min(left, max(seen.right, -lens)), max(right, min(seen.right, lens)))
+    (bottom, top) = (min(bottom, max(seen.up, -lens)), max(top, min(seen.up, lens)))
   }
 
   height = max(max(top - bottom, (right - left) / aspect_ratio) * margin, 0.1)
@@ -83,6 +94,10 @@ pub fn Camera.see(self, point: Point) -> Sighting? {
     up: (sight.dot(@up) / depth - @middle.1) * @zoom,
     scale: @zoom / depth,
   }
+}
+
+pub fn Camera.shows(self, point: Point) -> Bool {
+  @see(point) is some(seen) and seen.up.abs() <= 0.5 and seen.right.abs() <= aspect_ratio / 2.0
 }
 
 // Returns the sine of the angle above the horizon, at this height in the frame.

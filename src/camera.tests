@@ -67,3 +67,9 @@ test "every point within 80 degrees of the line of sight is in the frame" (seed:
     expect seen.up.abs() <= 0.5 and seen.right.abs() <= 8.0 / 9.0
   }
 }
+
+test "the frame doesn't widen for a launch site that's under the audience" {
+  points = [Point(-45_000, 25_000, 50_000), Point(45_000, 25_000, 50_000)]
+  camera = camera_at(Point(0, -5000, 50_000), points)
+  expect points.all(point => camera.shows(point)) and (1.0 / camera.zoom - 2.3).abs() < 0.001
+}

@@ -165,6 +165,13 @@ fn save_views(folder: Path, show: Show, verdict: Verdict, options: ViewOptions) 
     }
   }
 
+  for picture in show.pictures {
+    unseen = photographer.points_out_of_view(picture)
+    if unseen == 0 { continue }
+    points = unseen.with_noun("point", "points")
+    io.print_error("lanterns: picture {picture.name} has {points} out of view")
+  }
+
   if not show.limits.area.is_open() {
     output.save_site(folder, site_view.draw(verdict, show.limits, options.width))
   }

@@ -6,7 +6,7 @@ import ./findings { Fault, Finding }
 import ./fleet { Fleet }
 import ./png { Image, Side }
 import ./schedule { Performance, Scene }
-import ./show { Show, Spot }
+import ./show { Picture, Show, Spot }
 import ./space { Point, dark, ticks_per_second }
 
 const ticks_per_streak = 2
@@ -42,6 +42,10 @@ fn Photographer.snapshot(self, lit: [Spot], width: Side) -> Image {
 }
 
 pub fn Photographer.picture(self, fleet: Fleet) -> Image { @snapshot(lamps(fleet), @width) }
+
+pub fn Photographer.points_out_of_view(self, picture: Picture) -> Size {
+  picture.spots.count(spot => not @camera.shows(spot.at))
+}
 
 // Plays the fleet up to its arrival, and returns a long exposure of the transition, with a ring
 // around each fault.

@@ -1,7 +1,6 @@
 import ./audit { Verdict, audit }
 import ./flight_file
 import ./planner
-import ./show { Picture }
 import ./show_file
 
 test "a fault gets its ring when it's below a high picture's frame" {
