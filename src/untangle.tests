@@ -78,6 +78,20 @@ test "the search gives up when its turns run out" {
   expect untangle(edit patient, usual_limits, plenty)
 }
 
+test "however few turns it has, the search says truly whether the routes are clear" {
+  set_time_limit(120s)
+  (gap, max_turns) = (100 * each(0..10), each(0..5))
+
+  // The first drone is too fast for any delay or detour, so it's stuck until the second moves.
+  in_the_way = Point(30_000, gap, 5000)
+  var routes = [
+    straight(Point(0, 0, 5000), Point(60_000, 0, 5000)),
+    straight(in_the_way, in_the_way),
+  ]
+  is_clear = untangle(edit routes, usual_limits, max_turns)
+  expect is_clear == can_be_flown(routes, Limits { ..usual_limits, speed: 16_000 })
+}
+
 test "drones that swap places keep to a flat area, or to one that they're in the corner of" {
   area = each(
     Area { ceiling: 5000, floor: 5000 },
