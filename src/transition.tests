@@ -132,7 +132,7 @@ test "a time that has worked in an area is enough, and so is any longer one" (se
 
 // With these seeds, the search fails in 6 s and succeeds at the planner's own pace.
 test "a quicker solution is used for a longer time, and the drones then wait" {
-  var rng = random.new(each(3795, 3843, 4203))
+  var rng = random.new(each(3843, 4203, 4346))
   area = Area { fence: box_fence(0, 0, 2000, 2000), ceiling: 3000 }
   limits = Limits { ..usual_limits, speed: 1500, area }
   starts = rng.sample(block(3, 3, 2, 1000), 6)

@@ -52,7 +52,7 @@ pub fn untangle(edit routes: [Route], limits: Limits, max_turns: Int) -> Bool {
   var to_beat = routes.size, idle_rounds = 0, round = 0, turns = 0
   loop {
     turns += suspects.size
-    if turns > max_turns { return false }
+    if turns > max_turns { break }
 
     var stuck = Set<Size>()
     for drone in suspects {
@@ -63,12 +63,21 @@ pub fn untangle(edit routes: [Route], limits: Limits, max_turns: Int) -> Bool {
     if stuck.is_empty() { return true }
     idle_rounds += 1
     if stuck.size <= to_beat { (to_beat, idle_rounds) = (stuck.size * 9 / 10, 0) }
-    if idle_rounds == patience { return false }
+    if idle_rounds == patience { break }
 
     suspects = stuck.keys()
     search.rng.shuffle(edit suspects)
     round += 1
   }
+
+  // A drone that was stuck may have been freed by a later turn.
+  suspects.all(drone => search.is_clear(drone, routes[drone]))
+}
+
+fn Search.is_clear(self, drone: Size, route: Route) -> Bool {
+  var path = List<Stretch>(), crowded = List<Size>()
+  _ = play(route, @limits, edit path)
+  @airspace.crowding(drone, path, 1, edit crowded) == 0 and ticks_outside(path, @limits.area) == 0
 }
 
 // Returns the drones whose first routes crowd another or leave the area.
