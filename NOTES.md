@@ -25,13 +25,12 @@ None.
 - Drones start dark on a square of pads around the origin, two separations apart. The show ends with a landing, in which a drone may take any pad.
 - Spare drones wait in a wall four separations behind the picture. If any of that wall would be outside the fence, above the ceiling or below the floor, even over a pad, they wait elsewhere in the area. They then keep two separations from the picture, or as little as one if they must, and may be in front of it.
 - In a transition with no travel color, lit drones dim to 40%. A drone that becomes a spare takes a second to fade out, and one that joins the next picture lights up on its way.
-- A drone on a `#000000` point counts as dark, so it shows no travel color on its way from or to a pad, a spare's place or another such point.
 - If delays and detours can't clear a transition, its formations swell before the trip and shrink after it, when there's time for that. The drones may then pause for under 4 s after the trip. In an area, a formation moves away from the edges to swell, and swells less along an axis that has no room.
 - With a floor, the whole fleet climbs to it together and stops before it sets off, and it lands in the same way. No drone goes below it in between.
 - Drones that arrive early wait dimmed, or in the travel color.
 - A transition that needs more than 600 s is told "it may need N s", even in an area.
 - Places are whole millimeters, so a drone that starts or ends on a slanted side of the fence may get a detour. A point in a needle-sharp corner may be out of reach, by 0.001 m.
-- The search for delays and detours has a budget, so a transition that's reported as unsolved may still have a solution.
+- The search for delays and detours has a budget, so a transition that's reported as unsolved may still have a solution. Spare time doesn't raise that budget, so a crowded transition with a long `fly` is likelier to swell.
 - The same show always gets the same flights.
 - A picture is bad input if it has no points, more points than there are drones, or two points closer than the separation.
 - A picture's point that's below the floor is bad input even if it's right above a pad.

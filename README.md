@@ -16,7 +16,7 @@ in lockstep, 32 ticks a second, and accepts the show only if every tick keeps yo
 
 | File | What it has |
 |-|-|
-| `report.txt` | A line for each transition. An unsolved one has its worst faults, and a time that would be enough if its area has room for one. |
+| `report.txt` | A line for each transition. An unsolved one has its worst faults, and a time that would be enough if the planner found one. |
 | `flights/drone-NNNN.flight` | Each drone's flight, only if the show is accepted. src/flight_file.stet gives the format. |
 | `views/picture-NN-NAME.png` | Each picture, as the audience sees it. `--width` sets the size, which is 1280 by default. |
 | `views/trails-NN-NAME.png` | A long exposure of each transition, with a ring around each fault. |
@@ -35,7 +35,12 @@ or written. Bad input leaves an earlier plan in the folder untouched, with its r
 
 The example has 300 drones and six pictures. It's planned in under a second, and its largest flight
 is 506 bytes. The largest fleet, 4,000 drones, takes from ten seconds to a few minutes. It needs
-about 1 GB for a 10-minute transition, and one transition is planned on each core at once.
+about 1 GB for a 10-minute transition, and one transition is planned on each core at once. Spare time
+adds little: a crowded show of 4,000 took 20 s, and 30 s with `fly 600`. Failing is slowest, and took
+3 minutes in a tight area, and 5 with too little time for a trip of over a kilometer.
+
+**Advice.** When a report says `fly N would be enough`, N is no longer than the transition takes with
+no `fly`, though less may do.
 
 **Flight sizes.** With 300 drones and 30 pictures in 15 minutes, a flight fits in 4,096 bytes as long
 as its curves average at most 100 bytes a transition. That's about five curves, which is what the
@@ -45,7 +50,7 @@ be too large if most of its transitions are:
 
 - long, slanting trips in times that take five curves or more, such as `fly 27`. With 30 straight
   trips of 1.5 km, a flight has 4,216 bytes. A multiple of 8 s takes the fewest curves.
-- swellings with no time to spare, which can take a dozen curves. A longer `fly` cures that.
+- swellings with no time to spare, which can take a dozen curves. A longer `fly` helps.
 
 No flight of such a show can reach 20 KB. Longer shows have larger flights, and none is refused for
 its size. The report gives the largest.
@@ -120,12 +125,10 @@ Its report then ends with a line that covers every drone on every tick, rounded 
 
     area: highest 62.000 m, nearest to the fence 1.800 m
 
-**Time.** The first picture's `fly` includes the climb to the floor. When a report says `fly N would be
-enough`, N is no longer than the transition takes with no `fly`, though less may do. In an area, it
-says that only once the planner has solved the transition in that time. If it has found no
+**Time.** The first picture's `fly` includes the climb to the floor. In an area, a report says `fly N
+would be enough` only once the planner has solved the transition in that time. If it has found no
 such time, it says `the area may be too tight`. That's likeliest when a picture's points are barely a
-separation apart and it spans the area, so that it can't swell. Failing is slow for a large fleet:
-in such an area, 1,000 drones took 15 seconds and 4,000 took 11 minutes.
+separation apart and it spans the area, so that it can't swell.
 
 **The search may miss a solution,** so an area that's called too tight may have room. That goes for
 the landing too, which has no `fly` to try. If the search fails in the time that you gave, the planner
@@ -201,6 +204,10 @@ pictures, a drone that's lit at either end may show any color and still be accep
   misses.
 - That "fly N would be enough" is true. Generated shows, and two of 300 drones, are planned again with
   the times in their reports, and have to be accepted.
+- That N is no longer than the planner's own time, and that more time doesn't break a solved transition.
+- That spare time adds little to the planning. slow/spare_time.py, which is run by hand, tries it with
+  4,000 drones.
+- That each picture is wholly in its view, or `plan` says that it isn't.
 - That the planner keeps to the area and finds room for spares, and that a transition with no delay,
   detour or swelling gets the paths and the time that it always did.
 - That each transition gets its own travel color and fades evenly to and from it, and that nothing
