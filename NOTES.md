@@ -4,22 +4,17 @@
 None.
 
 ## Rules that must always hold
-1. In an accepted show, no two drones are ever closer than the separation, on any tick.
-2. In an accepted show, no drone breaks a speed limit or goes below the ground, on any tick.
-3. While a picture is held, each of its points has exactly one drone, in its color, and every other drone is dark. A drone that's dark at both ends of a transition is dark all through it.
+1. In an accepted show, no two drones are closer than the separation on any tick, and none collide between ticks.
+2. In an accepted show, no drone, lit or dark, breaks a speed limit or is below the ground, outside the fence or above the ceiling on any tick, and one that's below the floor has exactly some pad's x and y. A place exactly on a limit keeps it.
+3. In an accepted show, every drone starts and ends dark on a pad. While a picture is held, each of its points has exactly one drone, in its color, and every other drone is dark. A drone that's dark at both ends of a transition is dark all through it.
 4. A show is accepted on the evidence of its packed flight files alone, and flight files are written only for an accepted show.
 5. A flight plays back exactly on the curves that were packed, with no drift, however long it is.
 6. Every transition that couldn't be solved is named in the report, and every fault that's reported is real, at its tick and for its drones.
 7. A damaged flight file is refused, and never crashes the reader.
 8. Each flight of a long, crowded show fits in a few kilobytes: 4 KB for 300 drones and 30 pictures in 15 minutes, within the limit that README.md gives. No show is refused for its size.
-9. In an accepted show, every drone starts and ends dark on a pad, and no two collide between ticks.
-10. If a report says "fly N would be enough", that transition is solved when it's given that time. If it's solved with no `fly`, it's advised to take no longer than it does then.
-11. In an accepted show, no drone, lit or dark, is outside the fence or above the ceiling on any tick, and one that's below the floor has exactly some pad's x and y. A place exactly on a limit keeps it.
-12. A transition that needs no delay, detour or swelling keeps its paths and time from one version to the next. The festival is accepted, and lasts at most 106 s, or 105 s in its area.
-13. From a second after a transition starts to a second before it ends, every drone shows its travel color, if it has one, except those that rule 3 keeps dark.
-14. `travel` changes only the lights, and only in the transitions that it's for. Every path, every time and the report are as they would be without it.
-15. A transition that's solved with no `fly` is solved with any `fly` that's at least as long as it then takes.
-16. Every picture is wholly in its view, or `plan` says that it isn't.
+9. If a report says "fly N would be enough", that transition is solved when it's given that time. One that's solved with no `fly` is advised to take no longer than it does then, and is solved with any `fly` that's at least that long.
+10. From a second after a transition starts to a second before it ends, every drone shows that transition's travel color, if it has one, except those that rule 3 keeps dark. `travel` changes nothing else: every path, every time, the other transitions' lights and the report are as they would be without it.
+11. Every picture is wholly in its view, or `plan` says that it isn't.
 
 ## Other rules
 - Drones start dark on a square of pads around the origin, two separations apart. The show ends with a landing, in which a drone may take any pad.
@@ -30,15 +25,12 @@ None.
 - Drones that arrive early wait dimmed, or in the travel color.
 - A transition that needs more than 600 s is told "it may need N s", even in an area.
 - Places are whole millimeters, so a drone that starts or ends on a slanted side of the fence may get a detour. A point in a needle-sharp corner may be out of reach, by 0.001 m.
-- The search for delays and detours has a budget, so a transition that's reported as unsolved may still have a solution. Spare time doesn't raise that budget, so a crowded transition with a long `fly` is likelier to swell.
+- Spare time doesn't raise the budget of the search for delays and detours, so a crowded transition with a long `fly` is likelier to swell.
 - The same show always gets the same flights.
-- A picture is bad input if it has no points, more points than there are drones, or two points closer than the separation.
-- A picture's point that's below the floor is bad input even if it's right above a pad.
+- A picture is bad input if it has no points, more points than there are drones, two points closer than the separation, or a point below the floor, even right above a pad.
 - Lengths have at most three decimals. A comment takes a whole line, and a picture's name has at most 64 characters.
 - The site view is the same size as the other views, and its frame fits the fence and every path.
-- A rejected plan still gets its views and report, and it removes the flights of an earlier plan in that folder.
 - A plan removes or replaces a file only if some plan could have given it that very name, whoever wrote it. So `views/picture-07-old.png` goes, and `views/picture-01-sun (copy).png` stays. `check` ignores files with other names.
 - The report is written last, so a folder that has one is complete. Commands on one folder wait for each other.
-- A report gives only the worst fault of each kind in each transition. The three speed limits are one kind, whose worst fault is the one that's the most times over its limit. A fault during a picture's hold counts against the transition that led to it.
-- The fence, the ceiling and the floor are three kinds of fault. The worst of each has the largest printed amount, and ties go to the earliest tick, then the lowest drone.
-- All the audience's views share one frame, which fits the pictures up to its widest angle. A `#000000` point counts as one to fit. A fault outside it gets part of a ring on the nearest edge, or on the bottom one if it's behind the audience.
+- Of a report's kinds of fault, the three speed limits are one, whose worst fault is the one that's the most times over its limit. The fence, the ceiling and the floor are three. The worst of each has the largest printed amount, and ties go to the earliest tick, then the lowest drone.
+- The audience's frame fits a `#000000` point like any other. A fault outside the frame gets part of a ring on the nearest edge, or on the bottom one if it's behind the audience.
