@@ -573,3 +573,123 @@ test "plan names a picture that's out of view, whether or not the show is accept
     expect hurried.exit_code == 1 and hurried.stderr == stderr
   })
 }
+
+const bar_and_pole = """
+  drones 6
+  separation 1
+  speed 6
+  picture bar
+  hold 1
+  line -2.5 0 5 2.5 0 5 6 #ff0000
+  picture pole
+  hold 1
+  line 0 0 1 0 0 6 6 #00ff00
+  """
+
+fn plan_bar_and_pole() -> CommandResult {
+  write_file("a.show", bar_and_pole)
+  run_command("plan a.show out --width 16")
+}
+
+test "plan reports its delays, detours and swellings" with scenarios {
+  stdout = """
+    1. launch -> bar: ok, flies 2 s from 0 s, 2 delayed, 3 detoured
+    2. bar -> pole: ok, flies 4 s from 3 s, 4 detoured, swells to make room
+    3. pole -> landing: ok, flies 3 s from 8 s, swells to make room
+    accepted: 6 drones, 11 s, 353 ticks checked, largest flight 195 bytes
+
+    """
+
+  with_tool(() => { expect plan_bar_and_pole() == CommandResult { stdout } })
+}
+
+test "check finds flights that climb or descend too fast, and gives no advice" with scenarios {
+  stdout = """
+    1. launch -> bar: UNSOLVED, flies 2 s from 0 s
+       at tick 23 (0.71 s), drone 2 climbs at 4.992 m/s, and the limit is 3.000
+    2. bar -> pole: UNSOLVED, flies 4 s from 3 s
+       at tick 160 (5 s), drone 1 descends at 3.008 m/s, and the limit is 3.000
+    3. pole -> landing: UNSOLVED, flies 3 s from 8 s
+       at tick 319 (9.96 s), drone 3 descends at 5.248 m/s, and the limit is 3.000
+    rejected: 3 of 3 transitions unsolved
+
+    """
+
+  with_tool(() => {
+    expect plan_bar_and_pole().exit_code == 0
+    write_file("strict.show", "climb 3\ndescent 3\n{bar_and_pole}")
+    expect run_command("check strict.show out") == CommandResult { exit_code: 1, stdout }
+  })
+}
+
+test "a show that's refused leaves the earlier plan's flights for check" with scenarios {
+  stdout = """
+    1. launch -> bar: ok, flies 2 s from 0 s
+    2. bar -> pole: ok, flies 4 s from 3 s
+    3. pole -> landing: ok, flies 3 s from 8 s
+    accepted: 6 drones, 11 s, 353 ticks checked, largest flight 195 bytes
+
+    """
+
+  with_tool(() => {
+    expect plan_bar_and_pole().exit_code == 0
+    write_file("bad.show", bar_and_pole.replace("0 0 6 6", "0 0 5.995 6"))
+    expect run_command("plan bad.show out --width 16")
+      == refusal("bad.show:9: a point is 0.999 m from one on line 9, and the separation is 1.000 m")
+    expect run_command("check a.show out") == CommandResult { stdout }
+  })
+}
+
+test "an area with no room to pass is called too tight, and gets no flights" with scenarios {
+  set_time_limit(120s)
+  show = """
+    drones 2
+    separation 1
+    speed 5
+    fence -1 -1 1 -1 1 -0.2 -1 -0.2
+    ceiling 2
+    floor 2
+    picture a
+    point 0 -1 2 #ffffff
+    point 0.6 -0.2 2 #ffffff
+    picture b
+    point 0 -0.2 2 #ffffff
+    point 0.6 -1 2 #ffffff
+    """
+
+  stdout = """
+    1. launch -> a: ok, flies 3 s from 0 s, 1 delayed
+    2. a -> b: UNSOLVED, flies 4 s from 8 s, 2 detoured, swells to make room
+       at tick 299 (9.34 s), drones 1 and 2 are 0.791 m apart, and need 1.000
+       the area may be too tight
+    3. b -> landing: ok, flies 3 s from 17 s, 1 delayed
+    rejected: 1 of 3 transitions unsolved
+
+    """
+
+  with_tool(() => {
+    expect plan_bar_and_pole().exit_code == 0
+    write_file("tight.show", show)
+    expect run_command("plan tight.show out --width 16") == CommandResult { exit_code: 1, stdout }
+    expect run_command("check a.show out")
+      == refusal("out has 0 flight files, and the show needs 6")
+  })
+}
+
+test "a climb that takes longer than a transition can is told what it may need" with scenarios {
+  set_time_limit(120s)
+  settings = "drones 1\nseparation 1\nspeed 5\nclimb 1\nfloor 1000"
+  stdout = """
+    1. launch -> high: UNSOLVED, flies 600 s from 0 s
+       at tick 9133 (285.4 s), drone 1 climbs at 2.528 m/s, and the limit is 1.000
+       it may need 1615 s, and a transition can take at most 600 s
+    2. high -> landing: ok, flies 307 s from 605 s
+    rejected: 1 of 2 transitions unsolved
+
+    """
+
+  with_tool(() => {
+    write_file("a.show", "{settings}\npicture high\nfly 600\npoint 0 0 1000 #ffffff")
+    expect run_command("plan a.show out --width 16") == CommandResult { exit_code: 1, stdout }
+  })
+}
