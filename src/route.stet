@@ -19,7 +19,7 @@ const rounding_allowance = 70
 pub data Route {
   start: Point,
   end: Point,
-  beats: Int,                       // the whole transition
+  beats: Int,                       // the whole route
   delay: Int,                       // before the main trip
   trip: Int,                        // the main trip
   ramp: Int = 1,                    // each step aside
@@ -107,4 +107,16 @@ pub fn Route.curves(self) -> Size { @segments().count(segment => segment is :cur
 // Returns how many curves a move takes, if no other begins or ends during it.
 pub fn curves_for(beats: Size) -> Size {
   beats / longest_curve_beats + u64(beats % longest_curve_beats).count_ones()
+}
+
+// Returns straight routes, or none at all if they're to take no time.
+pub fn in_step(starts: [Point], ends: [Point], beats: Size) -> List<Route> {
+  if beats == 0 { return [] }
+  List.filled_by(starts.size, i => Route {
+    start: starts[i],
+    end: ends[i],
+    beats,
+    delay: 0,
+    trip: beats,
+  })
 }

@@ -49,8 +49,8 @@ test "solid blocks swell even when they touch the fence and the ceiling" {
   set_time_limit(120s)
   area = Area { fence: box_fence(0, 0, 20_000, 20_000), ceiling: 8000 }
   limits = Limits { ..usual_limits, area }
-  starts = block(3, 4, 4, 1000).map(place => place.plus(Vector(0, 0, 5000)))
-  ends = block(8, 3, 2, 1000).map(place => place.plus(Vector(0, 0, 7000)))
+  starts = block(3, 4, 4, 1000).map(place => place.plus(space.Vector(0, 0, 5000)))
+  ends = block(8, 3, 2, 1000).map(place => place.plus(space.Vector(0, 0, 7000)))
   transition = plan(starts, ends, limits, none)
   expect transition.summary.swells and can_be_flown(transition.routes, limits)
 }
@@ -75,7 +75,7 @@ test "full swelling keeps the limits with no search at all" (seed: u32, is_small
   matched = auction.assign(starts, ends).map(index => ends[index])
   outline = Outline(starts, matched, limits, sure_swelling)
   for spare_beats in [0, rng.between(1, 12)] {
-    expect can_be_flown(outline.routes(outline.beats() + spare_beats), limits)
+    expect can_be_flown(outline.routes(outline.total_beats_without_twitch() + spare_beats), limits)
   }
 }
 
@@ -87,7 +87,7 @@ test "the advised time is no longer than full swelling takes" (seed: u32) {
   hurried = plan(starts, ends, limits, 2 * 32)
   matched = hurried.destinations.map(index => ends[index])
   outline = Outline(starts, matched, limits, sure_swelling)
-  expect advised_ticks(hurried) <= outline.beats().round_up(2) * ticks_per_beat
+  expect advised_ticks(hurried) <= outline.total_beats_without_twitch().round_up(2) * ticks_per_beat
 }
 
 test "the advised time is enough, and no longer than the planner's own" (seed: u32) {
