@@ -7,6 +7,7 @@ import ./margins { Margins }
 import ./pace { Pace }
 import ./schedule { Performance, Scene }
 import ./show { Limits, Show }
+import ./solver { Advice }
 import ./space { Point, Vector, meters, ticks_per_second }
 import ./transition { Summary }
 
@@ -50,7 +51,7 @@ fn entry(verdict: Verdict, index: Size, limits: Limits, summaries: [Summary]) ->
     text.add("{describe(finding.fault, limits)}\n")
   }
 
-  if summaries.get(index) is some(summary) { text.add("   {advice(summary)}\n") }
+  if summaries.get(index) is some(summary) { text.add("   {advice_line(summary.advice)}\n") }
   text
 }
 
@@ -97,13 +98,12 @@ fn changes(summary: Summary) -> Text {
   text
 }
 
-fn advice(summary: Summary) -> Text {
-  sure_seconds = summary.sure_seconds else return "the area may be too tight"
+fn advice_line(advice: Advice) -> Text {
   longest = max_transition_ticks / ticks_per_second
-  if sure_seconds <= longest {
-    "fly {sure_seconds} would be enough"
-  } else {
-    "it may need {sure_seconds} s, and a transition can take at most {longest} s"
+  match advice {
+    :enough(time) => "fly {time} would be enough"
+    :may_need(time) => "it may need {time} s, and a transition can take at most {longest} s"
+    :too_tight => "the area may be too tight"
   }
 }
 

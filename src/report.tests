@@ -43,8 +43,7 @@ test "a speed fault is worded by the limit that it's furthest over" (seed: u32) 
 }
 
 test "an area that leaves no time to promise is blamed" {
-  summary = Summary { delayed: 0, detoured: 0, swells: false, sure_seconds: none }
-  expect advice(summary) == "the area may be too tight"
+  expect advice_line(:too_tight) == "the area may be too tight"
 }
 
 test "each unsolved transition has all its faults, and advice that a show can follow" {
@@ -62,11 +61,11 @@ test "each unsolved transition has all its faults, and advice that a show can fo
 
   show = Show { drones: 2, limits: usual_limits, audience: none, pictures: [] }
   verdict = Verdict { performance: Performance { flights: [], pads: [], scenes }, findings }
-  summaries = [600, 5, 601].map(sure_seconds => Summary {
+  summaries = [Advice.enough(600), :enough(5), :may_need(601)].map(advice => Summary {
     delayed: 0,
     detoured: 0,
     swells: false,
-    sure_seconds,
+    advice,
   })
 
   expect write(show, [], verdict, summaries) == """

@@ -1,6 +1,9 @@
 import random
 import ./area { Area }
 import ./helpers { box_fence, can_be_flown, usual_limits }
+import ./outline { Outline }
+import ./solver { sure_swelling }
+import ./space { Vector }
 
 // Returns a block of places, with x changing fastest and then y.
 fn block(width: Int, depth: Int, height: Int, spacing: Int) -> List<Point> {
@@ -19,7 +22,8 @@ fn expect_solved(transition: Transition, starts: [Point], ends: [Point]) {
 }
 
 fn advised_ticks(transition: Transition) -> Int {
-  32 * (transition.summary.sure_seconds else panic("it has advice"))
+  :enough(seconds) = transition.summary.advice else panic("it's advised a time")
+  32 * seconds
 }
 
 test "roomy formations need no delay or detour" {
@@ -123,7 +127,8 @@ test "a time that has worked in an area is enough, and so is any longer one" (se
   hurried = plan(starts, ends, limits, 2 * 32)
   if can_be_flown(hurried.routes, limits) { return }
 
-  advised = hurried.summary.sure_seconds else return
+  if hurried.summary.advice is :too_tight { return }
+  advised = advised_ticks(hurried) / 32
   seconds = advised + rng.below(3)
   patient = plan(starts, ends, limits, seconds * 32)
   expect advised > 2 and can_be_flown(patient.routes, limits)
@@ -153,5 +158,5 @@ test "no time is promised where the area has no room" {
   limits = Limits { ..usual_limits, area }
   starts = [Point(0, 0, 5000), Point(800, 800, 5000)]
   ends = [Point(800, 0, 5000), Point(0, 800, 5000)]
-  expect plan(starts, ends, limits, each(none, 2 * 32, 20 * 32)).summary.sure_seconds is none
+  expect plan(starts, ends, limits, each(none, 2 * 32, 20 * 32)).summary.advice is :too_tight
 }
