@@ -5,12 +5,14 @@
 // on a slanted side of the fence and is rounded outward, and then it gets a detour too.
 import random { Rng }
 import ./airspace { Airspace, Stretch, play, ticks_outside }
+import ./area { Fence }
 import ./route { Route, longest_curve_beats }
 import ./show { Limits }
 import ./space { Point, Vector, no_offset }
 
 const delays_per_turn = 6
 const detours_per_turn = 26
+const boldness_per_round = 4
 
 // The search gives up once this many rounds have failed to clear a tenth of the crowded drones.
 const patience = 10
@@ -24,15 +26,24 @@ const slowest_step_in = 4  // in beats
 // have a few more than its length calls for. Most timings take too many, and are drawn again.
 const usual_curves = 5
 const extra_curves = 2
-const draws_per_attempt = 16
+const draws_per_change = 16
 
 type Search {
   limits: Limits,
   first_routes: List<Route>,
   airspace: Airspace,
   rng: Rng,
-  path: List<Stretch> = [],  // scratch space
+  path: List<Stretch> = [],  // the route that was played last
 }
+
+// What's wrong with one drone's route.
+data Trouble {
+  ticks_outside: Size,
+  crowding: Int,
+  crowded: List<Size>,  // the drones that it comes too close to
+}
+
+fn Trouble.is_clear(self) -> Bool { @ticks_outside == 0 and @crowding == 0 }
 
 // Returns whether the routes now all keep the separation and the area. They have to be equally
 // long. No round begins that would give the drones more than `max_turns` between them.
@@ -49,20 +60,20 @@ pub fn untangle(edit routes: [Route], limits: Limits, max_turns: Int) -> Bool {
 
   // Of any two drones that are too close, at least one is a suspect.
   var suspects = search.place_all()
-  var to_beat = routes.size, idle_rounds = 0, round = 0, turns = 0
+  var stuck_goal = routes.size, idle_rounds = 0, round = 0, turns = 0
   loop {
     turns += suspects.size
     if turns > max_turns { break }
 
     var stuck = Set<Size>()
     for drone in suspects {
-      crowded = search.improve(drone, edit routes[drone], round)
-      if not crowded.is_empty() { stuck.extend(crowded + [drone]) }
+      trouble = search.improve(drone, edit routes[drone], round)
+      if not trouble.is_clear() { stuck.extend(trouble.crowded + [drone]) }
     }
 
     if stuck.is_empty() { return true }
     idle_rounds += 1
-    if stuck.size <= to_beat { (to_beat, idle_rounds) = (stuck.size * 9 / 10, 0) }
+    if stuck.size <= stuck_goal { (stuck_goal, idle_rounds) = (stuck.size * 9 / 10, 0) }
     if idle_rounds == patience { break }
 
     suspects = stuck.keys()
@@ -71,22 +82,46 @@ pub fn untangle(edit routes: [Route], limits: Limits, max_turns: Int) -> Bool {
   }
 
   // A drone that was stuck may have been freed by a later turn.
-  suspects.all(drone => search.is_clear(drone, routes[drone]))
+  suspects.all(drone => search.trouble_with(drone, routes[drone]).is_clear())
 }
 
-fn Search.is_clear(self, drone: Size, route: Route) -> Bool {
-  var path = List<Stretch>(), crowded = List<Size>()
-  _ = play(route, @limits, edit path)
-  @airspace.crowding(drone, path, 1, edit crowded) == 0 and ticks_outside(path, @limits.area) == 0
+// Plays a route that a drone already has, and returns on how many ticks it's outside the area.
+fn Search.replay(edit self, route: Route) -> Size {
+  // Only a first route can be too fast, when time is short. That's for the caller of `untangle` to
+  // judge, and the search still has to keep it clear of the others.
+  _ = play(route, @limits, edit @path)
+  ticks_outside(@path, @limits.area)
+}
+
+// Judges the route that was played last. It stops counting once the crowding reaches `enough`.
+fn Search.judge(self, drone: Size, outside: Size, enough: Int) -> Trouble {
+  var crowded = List<Size>()
+  crowding = @airspace.crowding(drone, @path, enough, edit crowded)
+  Trouble { ticks_outside: outside, crowding, crowded }
+}
+
+fn Search.trouble_with(edit self, drone: Size, route: Route) -> Trouble {
+  outside = @replay(route)
+  @judge(drone, outside, Int.max_value())
+}
+
+// Plays a new route, and returns its trouble if it can be flown and has less than the present one.
+fn Search.lesser_trouble(edit self, drone: Size, candidate: Route, present: Trouble) -> Trouble? {
+  if not play(candidate, @limits, edit @path) { return none }
+  outside = ticks_outside(@path, @limits.area)
+  if outside > present.ticks_outside { return none }
+
+  too_crowded = if outside < present.ticks_outside { Int.max_value() } else { present.crowding }
+  trouble = @judge(drone, outside, too_crowded)
+  if trouble.crowding < too_crowded { trouble } else { none }
 }
 
 // Returns the drones whose first routes crowd another or leave the area.
 fn Search.place_all(edit self) -> List<Size> {
   var leaves = List<Bool>()
-  for drone, route in @first_routes {
-    _ = play(route, @limits, edit @path)
+  for drone in 0..@first_routes.size {
+    leaves.push(@replay(@first_routes[drone]) > 0)
     @airspace.place(drone, @path)
-    leaves.push(ticks_outside(@path, @limits.area) > 0)
   }
 
   is_crowded = @airspace.survey()
@@ -94,41 +129,37 @@ fn Search.place_all(edit self) -> List<Size> {
   drones.filter(drone => is_crowded[drone] or leaves[drone])
 }
 
-// Gives one drone its turn, and returns the drones that it then still crowds, and itself if it
-// still leaves the area.
-fn Search.improve(edit self, drone: Size, edit route: Route, round: Int) -> List<Size> {
-  var crowded = List<Size>()
-  _ = play(route, @limits, edit @path)
-  var least = @airspace.crowding(drone, @path, Int.max_value(), edit crowded)
-  var fewest_outside = ticks_outside(@path, @limits.area)
-  if least == 0 and fewest_outside == 0 { return crowded }
+// Gives one drone its turn, and returns the trouble that it's left with.
+fn Search.improve(edit self, drone: Size, edit route: Route, round: Int) -> Trouble {
+  var trouble = @trouble_with(drone, route)
+  if trouble.is_clear() { return trouble }
 
   first = @first_routes[drone]
   max_curves = most_curves(route)
-  for attempt in 0..delays_per_turn + detours_per_turn {
-    steps_in = attempt >= delays_per_turn and fewest_outside > 0 and attempt % 2 == 0
-    candidate = if steps_in and @limits.area.fence is some(fence) {
-      @stepped_in(route, first, fence.middle())
-    } else {
-      @varied(route, first, attempt, round, max_curves) else continue
-    }
-
-    if not play(candidate, @limits, edit @path) { continue }
-    outside = ticks_outside(@path, @limits.area)
-    if outside > fewest_outside { continue }
-
-    var met = List<Size>()
-    to_beat = if outside < fewest_outside { Int.max_value() } else { least }
-    crowding = @airspace.crowding(drone, @path, to_beat, edit met)
-    if crowding < to_beat {
-      (route, least, fewest_outside, crowded) = (candidate, crowding, outside, met)
-      @airspace.place(drone, @path)
-      if least == 0 and outside == 0 { break }
-    }
+  for trial in 0..delays_per_turn + detours_per_turn {
+    change = choose_change(trial, round, trouble, @limits.area.fence)
+    candidate = @changed(route, first, change, max_curves) else continue
+    trouble = @lesser_trouble(drone, candidate, trouble) else continue
+    route = candidate
+    @airspace.place(drone, @path)
+    if trouble.is_clear() { break }
   }
 
-  if fewest_outside > 0 { crowded.push(drone) }
-  crowded
+  trouble
+}
+
+type Change = delay | detour(boldness: Int) | step_in(middle: Point)
+
+// A turn tries delays first, and then ever bolder detours. While the drone still leaves the area,
+// every other detour gives way to a step in from the fence.
+fn choose_change(trial: Int, round: Int, trouble: Trouble, fence: Fence?) -> Change {
+  if trial < delays_per_turn { return :delay }
+  detour = trial - delays_per_turn
+  if trouble.ticks_outside > 0 and detour % 2 == 0 and fence is some(around) {
+    return :step_in(around.middle())
+  }
+
+  :detour(detour + boldness_per_round * round)
 }
 
 // Returns how many curves a route may have once it's changed.
@@ -136,20 +167,20 @@ fn most_curves(route: Route) -> Int {
   max(max(usual_curves, route.beats / longest_curve_beats + extra_curves), route.curves())
 }
 
-// Returns the route with a delay or, after a turn's first attempts, a detour.
-fn Search.varied(
+// Draws a change of this kind, or returns none if every draw takes too many curves. A step in may
+// take any number, since keeping to the area comes first.
+fn Search.changed(
   edit self,
   route: Route,
   first: Route,
-  attempt: Int,
-  round: Int,
+  change: Change,
   max_curves: Int,
 ) -> Route? {
-  for _ in 0..draws_per_attempt {
-    candidate = if attempt < delays_per_turn {
-      @retimed(route)
-    } else {
-      @detoured(route, first, attempt - delays_per_turn + 4 * round)
+  for _ in 0..draws_per_change {
+    candidate = match change {
+      :delay => @retimed(route)
+      :detour(boldness) => @detoured(route, first, boldness)
+      :step_in(middle) => return @stepped_in(route, first, middle)
     }
 
     if candidate.curves() <= max_curves { return candidate }

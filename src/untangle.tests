@@ -1,5 +1,5 @@
 import random
-import ./area { Area, Corner, Fence }
+import ./area { Area, Corner }
 import ./helpers { box_fence, can_be_flown, usual_limits }
 import ./space { no_offset }
 
