@@ -7,7 +7,7 @@ import sys
 from pathlib import Path
 
 sys.path.append(str(Path(__file__).parent / "../test"))
-from shows import is_accepted, plan, settings, sheet
+from shows import accepted, plan, settings, sheet
 
 WALL = settings(4000) + sheet("-60 0 85 1.5", 80, 50)
 FAR_LINE = "picture line\nfly 600\nline -1000 900 100 1000 900 100 4000 #ffffff\n"
@@ -17,5 +17,4 @@ for show in [
     WALL + sheet("-75 0 70 1.5", 100, 40, fly=600),
     settings(4000, separation=0.5) + sheet("-20 0 35 0.5", 80, 50) + FAR_LINE,
 ]:
-    report = plan(show, timeout=180)
-    assert is_accepted(report), report
+    accepted(plan(show, timeout=180))

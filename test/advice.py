@@ -1,9 +1,8 @@
 #!/usr/bin/env python3
 """Hurries two 300-drone shows, in an area or not, and then gives them the advised times."""
-import os
 import re
-import subprocess
-from pathlib import Path
+
+from shows import FESTIVAL, PERMIT, accepted, check, plan
 
 
 def block(name, x, top, width, depth, height):
@@ -13,35 +12,31 @@ def block(name, x, top, width, depth, height):
     return f"picture {name}\nink o #ffffff\n{layers}"
 
 
-def plan(show, seconds):
+def timed(show, seconds):
+    """Returns the show with these times to reach its pictures."""
     times = iter(seconds)
     untimed = re.sub(r"(?m)^ *fly .*$", "", show)
-    timed = re.sub(r"(?m)^picture .*$", lambda line: f"{line[0]}\nfly {next(times)}", untimed)
-    Path("timed.show").write_text(timed)
-    command = [os.environ["PROGRAM"], "plan", "timed.show", "out", "--width", "16"]
-    return subprocess.run(command, stdout=subprocess.PIPE, text=True)
+    return re.sub(r"(?m)^picture .*$", lambda line: f"{line[0]}\nfly {next(times)}", untimed)
 
 
 def follow_advice(show, hurried_seconds):
     """Returns the report on the hurried show, none of whose pictures may have been reached."""
-    hurried = plan(show, hurried_seconds)
-    advised = re.findall(r"fly (\d+) would be enough", hurried.stdout)
-    assert hurried.returncode == 1 and len(advised) == len(hurried_seconds), hurried.stdout
+    hurried = plan(timed(show, hurried_seconds))
+    advised = re.findall(r"fly (\d+) would be enough", hurried.report)
+    assert not hurried.is_accepted and len(advised) == len(hurried_seconds), hurried.report
 
-    patient = plan(show, advised)
-    assert patient.returncode == 0, patient.stdout
-    command = [os.environ["PROGRAM"], "check", "timed.show", "out"]
-    assert "accepted: 300 drones" in subprocess.check_output(command, text=True)
-    return hurried.stdout
+    patient = timed(show, advised)
+    accepted(plan(patient))
+    assert "accepted: 300 drones" in accepted(check(patient))
+    return hurried.report
 
 
 def main():
-    festival = (Path(__file__).parent / "../examples/festival.show").read_text()
-    follow_advice(festival, [2] * 6)
-    follow_advice("fence -36 -30 36 -30 36 30 -36 30\nceiling 63\nfloor 10\n" + festival, [2] * 6)
+    follow_advice(FESTIVAL, [2] * 6)
+    follow_advice(PERMIT + FESTIVAL, [2] * 6)
 
     # With no `fly`, the koi takes 5 s.
-    assert "fly 5 would be enough" in plan(festival, [20, 3, 16, 6, 6, 4]).stdout
+    assert "fly 5 would be enough" in plan(timed(FESTIVAL, [20, 3, 16, 6, 6, 4])).report
 
     # These drones are fast enough, and lack only the time to make room for each other.
     blocks = "drones 300\nseparation 1.5\nspeed 24\n"

@@ -1,12 +1,9 @@
 #!/usr/bin/env python3
 """Checks that the flights of long, crowded shows still fit in a few kilobytes."""
 import itertools
-import os
 import random
-import subprocess
-from pathlib import Path
 
-from shows import is_accepted, plan, settings, sheet
+from shows import accepted, flight_files, plan, settings, sheet
 
 # Sheets and blocks with little or no room: a width, a depth, a height and a spacing in meters.
 SHAPES = [(15, 1, 20, 1.6), (30, 1, 9, 1.6), (7, 6, 7, 1.5), (20, 1, 15, 1.55), (10, 3, 10, 1.7)]
@@ -25,14 +22,16 @@ def show_text(drones, pictures, timing):
     return "\n".join(lines)
 
 
+def flight_sizes():
+    return [file.stat().st_size for file in flight_files()]
+
+
 def check_sizes(name, show, minutes, largest, average):
-    Path(f"{name}.show").write_text(show)
-    command = [os.environ["PROGRAM"], "plan", f"{name}.show", name, "--width", "16"]
-    report = subprocess.check_output(command, text=True)
+    report = accepted(plan(show))
     assert "delayed" in report and "detoured" in report, report
     assert int(report.split(" ticks checked")[0].split()[-1]) >= minutes * 60 * 32, report
 
-    sizes = [file.stat().st_size for file in Path(name, "flights").iterdir()]
+    sizes = flight_sizes()
     assert f"largest flight {max(sizes)} bytes" in report, report
     assert max(sizes) <= largest, f"{name}: the largest flight has {max(sizes)} bytes"
     assert sum(sizes) <= average * len(sizes), f"{name}: they average {sum(sizes) // len(sizes)}"
@@ -40,8 +39,8 @@ def check_sizes(name, show, minutes, largest, average):
 
 def check_alternating(first, second, hold):
     show = settings(300) + f"{first}hold {hold}\n{second}hold {hold}\n" * 15
-    assert is_accepted(plan(show)), first + second
-    largest = max(file.stat().st_size for file in Path("out/flights").iterdir())
+    assert plan(show).is_accepted, first + second
+    largest = max(flight_sizes())
     assert largest <= 4096, f"{first}{second}the largest flight has {largest} bytes"
 
 
@@ -69,5 +68,5 @@ for rng in map(random.Random, range(6)):
 
 # This is README.md's show that doesn't fit, which is accepted all the same.
 far = sheet("-500 -500 400 25", 20, 15, 27) + "hold 1\n" + sheet("500 500 1000 25", 20, 15, 27)
-report = plan("drones 300\nseparation 10\nspeed 160\n" + f"{far}hold 1\n" * 15)
+report = accepted(plan("drones 300\nseparation 10\nspeed 160\n" + f"{far}hold 1\n" * 15))
 assert report.endswith("856 s, 27393 ticks checked, largest flight 4216 bytes\n"), report

@@ -1,14 +1,12 @@
 #!/usr/bin/env python3
 """Seats the audience anywhere, and checks that plan names just the pictures that its views miss."""
 import itertools
-import os
 import random
 import struct
-import subprocess
 import zlib
 from pathlib import Path
 
-from shows import settings
+from shows import accepted, plan, settings
 
 WIDTH, HEIGHT = 160, 90
 
@@ -34,13 +32,12 @@ def check_drawn_show(rng):
 
     show = settings(1) + f"audience {place(rng.choice([10, 40]))}\n"
     show += "".join(f"picture p{number}\npoint {place(40)} #ff0000\n" for number in range(1, 7))
-    Path("a.show").write_text(show)
-    command = [os.environ["PROGRAM"], "plan", "a.show", "out", "--width", str(WIDTH)]
-    warnings = subprocess.run(command, capture_output=True, text=True, check=True).stderr
+    outcome = plan(show, width=WIDTH)
+    accepted(outcome)
 
     for number in range(1, 7):
         rows = red_rows(Path(f"out/views/picture-{number:02}-p{number}.png"))
-        if f"picture p{number} has 1 point out of view" in warnings:
+        if f"picture p{number} has 1 point out of view" in outcome.warnings:
             # A lamp that's just outside the frame still glows on its edge.
             assert max(max(row[3:-3]) for row in rows[3:-3]) < 128, f"p{number} is in view:\n{show}"
         else:

@@ -2,14 +2,14 @@
 """Gives launches in tight areas more and more time."""
 import random
 
-from shows import is_accepted, plan, settings, sheet
+from shows import plan, settings, sheet
 
 
 def check_sheet_from_floor_to_ceiling():
     for fly in [None, *range(8, 31), 77, 600]:
         show = settings(60) + "ceiling 17.5\nfloor 10\n" + sheet("-6.75 0 17.5 1.5", 10, 6, fly)
-        report = plan(show)
-        assert is_accepted(report), f"fly {fly}:\n{report}"
+        outcome = plan(show)
+        assert outcome.is_accepted, f"fly {fly}:\n{outcome.report}"
 
 
 def check_drawn_sheet(rng):
@@ -22,7 +22,7 @@ def check_drawn_sheet(rng):
     solved_in = None
     for fly in [*range(4, 15), 40, None]:
         show = head + sheet(grid, width, height, fly)
-        report = plan(show)
+        report = plan(show).report
         if report.startswith("1. launch -> sheet: ok"):
             solved_in = fly
         else:

@@ -6,13 +6,12 @@ It compares CPU times with each other, so it doesn't depend on how fast the mach
 import os
 import random
 
-from shows import is_accepted, plan, settings, sheet
+from shows import accepted, plan, settings, sheet
 
 
 def cpu_seconds(show):
     before = os.times().children_user
-    report = plan(show)
-    assert is_accepted(report), report
+    accepted(plan(show))
     return os.times().children_user - before
 
 

@@ -7,11 +7,11 @@ planned once in the open, and once in an area that its pictures touch.
 import io
 import itertools
 import math
-import os
 import random
 import struct
-import subprocess
 import zlib
+
+from shows import accepted, plan
 
 DRONES, SEPARATION, SPEED, CLIMB, DESCENT = 300, 1500, 9000, 6000, 5000
 HOLD = 32
@@ -134,11 +134,7 @@ def check_area(paths, report):
 
 
 def check_show(has_area):
-    with open("crowded.show", "w") as file:
-        file.write(show_text(has_area))
-    report = subprocess.check_output(
-        [os.environ["PROGRAM"], "plan", "crowded.show", "out", "--width", "16"], text=True
-    )
+    report = accepted(plan(show_text(has_area)))
     assert all(word in report for word in ["delayed", "detoured", "swells"]), report
 
     timings, paths, fades = zip(*[read_flight(drone + 1) for drone in range(DRONES)])
