@@ -1,30 +1,27 @@
 import random
-
-fn fence_of(corners: [(Int, Int)]) -> Fence? {
-  Fence.around(corners.map(((x, y)) => Corner { x, y }))
-}
+import ./helpers { box_fence, fence_of, try_fence }
 
 // Its long side runs 4 across for every 3 up, so distances from it come out even.
-fn triangle() -> Fence {
-  fence_of([(0, 0), (4000, 0), (0, 3000)]) else panic("it's convex")
-}
+fn triangle() -> Fence { fence_of([(0, 0), (4000, 0), (0, 3000)]) }
 
 test "a fence can be listed either way round" {
-  clockwise = fence_of([(0, 0), (0, 3000), (4000, 0)]) else panic("it's convex")
+  clockwise = fence_of([(0, 0), (0, 3000), (4000, 0)])
   expect Set.of(clockwise.sides) == Set.of(triangle().sides)
 }
 
 test "an outline that isn't strictly convex is no fence" {
-  expect fence_of([(0, 0), (9, 0), (2, 2), (0, 9)]) is none  // It bends inward.
-  expect fence_of([(0, 0), (9, 9), (9, 0), (0, 9)]) is none  // It crosses itself.
-  expect fence_of([(0, 50), (29, -40), (-48, 15), (48, 15), (-29, -40)]) is none  // So does a star.
-  expect fence_of([(0, 0), (9, 0), (9, 0), (0, 9)]) is none
-  expect fence_of([(0, 0), (9, 0), (0, 9), (0, 0)]) is none
-  expect fence_of([(0, 0), (9, 0), (0, 9), (0, 0), (9, 0), (0, 9)]) is none
-  expect fence_of([(0, 0), (4, 0), (9, 0), (0, 9)]) is none
-  expect fence_of([(0, 0), (4, 4), (9, 9)]) is none
-  expect fence_of([(1, 1), (1, 1), (1, 1)]) is none
-  expect fence_of([(0, 0), (9, 0)]) is none
+  expect try_fence([(0, 0), (9, 0), (2, 2), (0, 9)]) is none  // It bends inward.
+  expect try_fence([(0, 0), (9, 9), (9, 0), (0, 9)]) is none  // It crosses itself.
+
+  // So does a star.
+  expect try_fence([(0, 50), (29, -40), (-48, 15), (48, 15), (-29, -40)]) is none
+  expect try_fence([(0, 0), (9, 0), (9, 0), (0, 9)]) is none
+  expect try_fence([(0, 0), (9, 0), (0, 9), (0, 0)]) is none
+  expect try_fence([(0, 0), (9, 0), (0, 9), (0, 0), (9, 0), (0, 9)]) is none
+  expect try_fence([(0, 0), (4, 0), (9, 0), (0, 9)]) is none
+  expect try_fence([(0, 0), (4, 4), (9, 9)]) is none
+  expect try_fence([(1, 1), (1, 1), (1, 1)]) is none
+  expect try_fence([(0, 0), (9, 0)]) is none
 }
 
 test "of all the orders of a convex outline's corners, only those that go around it are fences" (
@@ -36,7 +33,7 @@ test "of all the orders of a convex outline's corners, only those that go around
   count = order.size
   strides = Set.of(List.filled_by(count, i => (order[(i + 1) % count] - order[i]).floor_mod(count)))
   goes_around = strides.keys() == [1] or strides.keys() == [count - 1]
-  expect (fence_of(order.map(x => (x, x * x))) is not none) == goes_around
+  expect (try_fence(order.map(x => (x, x * x))) is not none) == goes_around
 }
 
 test "a place exactly on a boundary keeps it, and one just past it doesn't" {
@@ -56,6 +53,6 @@ test "the way out is measured to the furthest side's line, and rounded up" {
 
 test "the largest fence measures any point" (at: Point) {
   far = max_picture_reach
-  fence = fence_of([(-far, -far), (far, -far), (far, far), (-far, far)]) else panic("it's convex")
+  fence = box_fence(-far, -far, far, far)
   expect fence.overshoot(at) == max(max(at.x.abs(), at.y.abs()) - far, 0)
 }

@@ -1,8 +1,8 @@
 // These flights are written by hand, so that the audit is tested apart from the planner.
 import random
-import ./area { Area, Corner, Fence }
+import ./area { Area }
 import ./flight { Curve, Fade, Segment }
-import ./flight_file
+import ./helpers { audit_flights, fence_of }
 import ./proximity { NearMiss }
 import ./show { Picture }
 import ./space { Color }
@@ -38,7 +38,7 @@ fn lit(first: Int, last: Int) -> List<(Int, Color)> {
 }
 
 fn faults(first: Flight, second: Flight) -> List<(Int, Int, Fault)> {
-  verdict = audit(still_show, [flight_file.pack(first), flight_file.pack(second)])
+  verdict = audit_flights(still_show, [first, second])
   expect verdict.is_accepted() == verdict.findings.is_empty()
   verdict.findings.map(finding => (finding.scene, finding.tick, finding.fault))
 }
@@ -232,9 +232,9 @@ test "each scene gets the earliest of its worst faults of each kind, and no othe
 const permit_corners = [(-2000, -5000), (4000, -5000), (-2000, 3000)]
 
 fn faults_in_area(flights: [Flight]) -> List<(Int, Int, Fault)> {
-  fence = Fence.around(permit_corners.map(((x, y)) => Corner { x, y }))
+  fence = fence_of(permit_corners)
   limits = Limits { ..still_show.limits, area: Area { fence, ceiling: 300, floor: 100 } }
-  audit(Show { ..still_show, limits }, flights.map(flight_file.pack)).findings
+  audit_flights(Show { ..still_show, limits }, flights).findings
     .filter(finding => finding.fault is :out_of_area(_, _))
     .map(finding => (finding.scene, finding.tick, finding.fault))
 }

@@ -1,16 +1,31 @@
-// Slow and plain checks of routes, which several modules' tests share.
+// What several modules' tests share: fences, planned shows, and slow and plain checks of routes.
 import ./area { Corner, Fence }
+import ./audit { Verdict, audit }
+import ./flight { Flight }
+import ./flight_file
+import ./planner
 import ./player { Player }
 import ./route { Route }
-import ./show { Limits }
+import ./show { Limits, Show }
 import ./space { Point }
 
 pub const usual_limits = Limits { separation: 1000, speed: 6000, climb: 4000, descent: 3000 }
 
-pub fn box_fence(left: Int, front: Int, right: Int, back: Int) -> Fence {
-  corners = [(left, front), (right, front), (right, back), (left, back)]
-  Fence.around(corners.map(((x, y)) => Corner { x, y })) else panic("a box is convex")
+pub fn try_fence(corners: [(Int, Int)]) -> Fence? {
+  Fence.around(corners.map(((x, y)) => Corner { x, y }))
 }
+
+pub fn fence_of(corners: [(Int, Int)]) -> Fence { try_fence(corners) else panic("it's convex") }
+
+pub fn box_fence(left: Int, front: Int, right: Int, back: Int) -> Fence {
+  fence_of([(left, front), (right, front), (right, back), (left, back)])
+}
+
+pub fn audit_flights(show: Show, flights: [Flight]) -> Verdict {
+  audit(show, flights.map(flight_file.pack))
+}
+
+pub fn plan_and_audit(show: Show) -> Verdict { audit_flights(show, planner.plan(show).flights) }
 
 pub fn is_spaced(points: [Point], separation: Int) -> Bool {
   for i, a in points {

@@ -1,5 +1,5 @@
-import ./area { Corner }
 import ./flight { Curve, Flight, Segment }
+import ./helpers { fence_of }
 import ./schedule { Scene }
 import ./space { Point }
 
@@ -23,7 +23,7 @@ fn margins_of_visit(tick: Int, visited: Point, fence: Fence?) -> Margins {
 
 test "margins cover every tick and every side, and round down" {
   tick = each(0, 2, 4)
-  fence = Fence.around([(0, 0), (4000, 0), (0, 3000)].map(((x, y)) => Corner { x, y }))
+  fence = fence_of([(0, 0), (4000, 0), (0, 3000)])
   (visited, nearest_to_fence) = each(
     (Point(1000, 7, 55), 7),
     (Point(8, 1000, 55), 8),

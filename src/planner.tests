@@ -2,7 +2,7 @@ import random
 import ./area { Area }
 import ./audit { audit }
 import ./flight_file
-import ./helpers { is_allowed_step, is_spaced, usual_limits }
+import ./helpers { audit_flights, is_allowed_step, is_spaced, plan_and_audit, usual_limits }
 import ./light { Light }
 import ./player { Player }
 import ./report
@@ -93,7 +93,7 @@ test "a show that leaves the timing to the planner is accepted" (seed: u32) {
     show.pictures.push(Picture { name: "any", fly: none, hold: 32 * rng.below(2), spots })
   }
 
-  expect audit(show, plan(show).flights.map(flight_file.pack)).findings == []
+  expect plan_and_audit(show).findings == []
 }
 
 // Returns the lines that draw a picture whose points are about as close as a show allows.
@@ -172,7 +172,9 @@ test "a drawn show is accepted once it has the times that its report advised" (s
   expect_advice_works(seed, has_area: false)
 }
 
-test "so is one that has an area with some room in it" (seed: u32) {
+test "a drawn show in an area with some room is accepted once it has its advised times" (
+  seed: u32,
+) {
   set_time_limit(120s)
   expect_advice_works(seed, has_area: true)
 }
@@ -189,7 +191,7 @@ test "a slight excess over one speed limit doesn't hide a gross one" {
 test "with a floor, drones take off and land vertically" {
   show = show_file.parse("floor 4\n{three_pictures}")
   flights = plan(show).flights
-  expect audit(show, flights.map(flight_file.pack)).findings == []
+  expect audit_flights(show, flights).findings == []
   for flight in flights {
     path = played(flight).map(spot => spot.at)
     first = path.find_where(at => at.z >= 4000) else panic("it takes off")
@@ -240,13 +242,13 @@ test "a picture can have points on the corners and the sides of a sharp fence" {
   }
 
   show = show_file.parse(text)
-  expect audit(show, plan(show).flights.map(flight_file.pack)).findings == []
+  expect plan_and_audit(show).findings == []
 }
 
 test "spares stay dark while the other drones show the travel color" {
   show = show_file.parse("travel #ffc000\n{three_pictures}")
   flights = plan(show).flights
-  expect audit(show, flights.map(flight_file.pack)).findings == []
+  expect audit_flights(show, flights).findings == []
 
   // Of the nine drones, eight launch into the ring, and one lands from the dot.
   drones = flights.map(flight => played(flight).map(spot => spot.color))

@@ -1,3 +1,4 @@
+import ./helpers { fence_of }
 import ./space { Color }
 
 const settings = "drones 3\nseparation 1\nspeed 5\n"
@@ -83,9 +84,9 @@ const dot = "picture a\npoint 0 0 5 #ffffff"
 
 test "an area's settings" {
   area = parse("{settings}floor 0.1\nceiling 1000\nfence -1000 -9 1000 -9 0 9.5\n{dot}").limits.area
-  corners = [(-1_000_000, -9000), (1_000_000, -9000), (0, 9500)].map(((x, y)) => Corner { x, y })
-  expect area == Area { fence: Fence.around(corners), ceiling: 1_000_000, floor: 100 }
-  expect area.fence is not none and parse("{settings}{dot}").limits.area.is_open()
+  fence = fence_of([(-1_000_000, -9000), (1_000_000, -9000), (0, 9500)])
+  expect area == Area { fence, ceiling: 1_000_000, floor: 100 }
+  expect parse("{settings}{dot}").limits.area.is_open()
 }
 
 // Returns a fence whose corners are on a parabola.

@@ -1,5 +1,4 @@
-import ./audit { audit }
-import ./flight_file
+import ./helpers { audit_flights, plan_and_audit }
 import ./planner
 import ./show_file
 
@@ -15,9 +14,9 @@ fn show_in(area: Str) -> Text {
 
 // Maps flights that were planned for one area, as judged against another.
 fn site(planned: Str, judged: Str) -> Image {
-  files = planner.plan(show_file.parse(show_in(planned))).flights.map(flight_file.pack)
+  flights = planner.plan(show_file.parse(show_in(planned))).flights
   show = show_file.parse(show_in(judged))
-  draw(audit(show, files), show.limits, width)
+  draw(audit_flights(show, flights), show.limits, width)
 }
 
 // Returns the pixels that have an ink, with y down the page.
@@ -79,9 +78,9 @@ test "a fault gets a ring where it happened" {
 test "a path that's far outside the fence is on the map, with its whole ring" {
   far = "drones 1\nseparation 1\nspeed 8\npicture dot\nhold 0\npoint -90 70 5 #ff0000"
   var show = show_file.parse(far)
-  files = planner.plan(show).flights.map(flight_file.pack)
+  flights = planner.plan(show).flights
   show.limits.area = show_file.parse(show_in(fence)).limits.area
-  image = draw(audit(show, files), show.limits, width)
+  image = draw(audit_flights(show, flights), show.limits, width)
   Bounds { low, high } = Bounds.of(inked(image, fault_ink))
   expect high.x - low.x >= 8 and high.y - low.y >= 8
   expect high.x < Bounds.of(inked(image, fence_ink)).low.x
@@ -90,7 +89,7 @@ test "a path that's far outside the fence is on the map, with its whole ring" {
 test "a show that only goes straight up has a map, at any size" {
   show =
     show_file.parse("drones 1\nseparation 0.1\nspeed 1\nfloor 1\npicture a\npoint 0 0 1 #ffffff")
-  verdict = audit(show, planner.plan(show).flights.map(flight_file.pack))
+  verdict = plan_and_audit(show)
   size = each(16, 17, 320)
   image = draw(verdict, show.limits, size)
   expect image.width == size and not inked(image, pad_ink).is_empty()

@@ -1,6 +1,5 @@
 import random
-import ./area { Corner }
-import ./helpers { box_fence, is_spaced }
+import ./helpers { box_fence, is_spaced, try_fence }
 
 // A cube with a meter between its corners, which would swell by half a meter each way.
 const cube = List.filled_by(8, i => Point(i % 2 * 1000, i / 2 % 2 * 1000, 5000 + i / 4 * 1000))
@@ -32,12 +31,12 @@ test "swelling stays in the area and above the ground, and brings no two places 
 ) {
   var rng = random.new(seed)
   corners = [
-    Corner { x: -rng.between(1, 9000), y: -rng.between(1, 900) },
-    Corner { x: rng.between(1, 9000), y: -rng.between(1, 900) },
-    Corner { x: 0, y: rng.between(1, 9000) },
+    (-rng.between(1, 9000), -rng.between(1, 900)),
+    (rng.between(1, 9000), -rng.between(1, 900)),
+    (0, rng.between(1, 9000)),
   ]
 
-  area = Area { fence: Fence.around(corners), ceiling: rng.between(100, 4000) }
+  area = Area { fence: try_fence(corners), ceiling: rng.between(100, 4000) }
   var places: List<Point> = [Point(0, 0, 0)]
   for _ in 0..200 {
     at = Point(rng.between(-3000, 3000), rng.between(-900, 3000), rng.below(3000))

@@ -33,7 +33,7 @@ test "roomy formations need no delay or detour" {
   expect transition.summary is Summary { delayed: 0, detoured: 0, swells: false, .. }
 }
 
-test "tighter ones need some, and take the time that's asked for" {
+test "tight formations get detours, and take the time that's asked for" {
   (starts, ends) = (block(12, 1, 2, 1100), block(4, 1, 6, 1100))
   transition = plan(starts, ends, usual_limits, 6 * 32)
   expect_solved(transition, starts, ends)
@@ -111,7 +111,7 @@ test "the advised time is enough, and no longer than the planner's own" (seed: u
   }
 }
 
-test "a lone drone that stays put" {
+test "a lone drone that stays put hovers for the shortest time" {
   here = [Point(0, 0, 0)]
   expect plan(here, here, usual_limits, none).routes[0].segments() == [:hover(64)]
 }

@@ -1,6 +1,6 @@
 import random
-import ./area { Area, Corner }
-import ./helpers { box_fence, can_be_flown, usual_limits }
+import ./area { Area }
+import ./helpers { box_fence, can_be_flown, fence_of, usual_limits }
 import ./space { no_offset }
 
 const plenty = 1000
@@ -112,7 +112,7 @@ test "the search gives up on drones that could only pass outside the area" {
 }
 
 test "a trip along a slanted fence, which rounding would take outside it, gets a detour" {
-  fence = Fence.around([(0, 0), (9000, 3000), (0, 9000)].map(((x, y)) => Corner { x, y }))
+  fence = fence_of([(0, 0), (9000, 3000), (0, 9000)])
   limits = Limits { ..usual_limits, area: Area { fence } }
   var routes = [straight(Point(0, 0, 5000), Point(9000, 3000, 5000))]
   expect not can_be_flown(routes, limits)

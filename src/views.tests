@@ -1,6 +1,5 @@
-import ./audit { Verdict, audit }
-import ./flight_file
-import ./planner
+import ./audit { Verdict }
+import ./helpers { plan_and_audit }
 import ./show_file
 
 test "a fault gets its ring when it's below a high picture's frame" {
@@ -14,7 +13,7 @@ test "a fault gets its ring when it's below a high picture's frame" {
       point 0 0 120 #ff0000
     """)
 
-  Verdict { performance, findings } = audit(show, planner.plan(show).flights.map(flight_file.pack))
+  Verdict { performance, findings } = plan_and_audit(show)
   expect findings is [Finding { scene: 0, .. }]
   var fleet = Fleet(performance.flights)
   image = Photographer(show, 160).trails(edit fleet, performance.scenes[0], findings)
