@@ -29,6 +29,12 @@ fn with_tool(scene: fn()) {
   )
 }
 
+// Saves a show as a.show, and plans it into the folder out.
+fn plan_text(show: Str) -> CommandResult {
+  write_file("a.show", show)
+  run_command("plan a.show out --width 16")
+}
+
 fn refusal(message: Str) -> CommandResult {
   CommandResult { exit_code: 2, stderr: "lanterns: {message}\n" }
 }
@@ -337,8 +343,7 @@ test "a fence that's crossed, or that leaves out a point or a pad, is refused" w
   )
 
   with_tool(() => {
-    write_file("a.show", pair_in("fence {corners}"))
-    expect run_command("plan a.show out") == refusal("a.show:{complaint}")
+    expect plan_text(pair_in("fence {corners}")) == refusal("a.show:{complaint}")
   })
 }
 
@@ -363,27 +368,24 @@ fn traced_colors(drone: Int) -> List<Text> {
   trace.lines()[1..].map(line => "{line.last_bytes(7)}")
 }
 
+const red_then_green = """
+  drones 1
+  separation 2
+  speed 5
+  travel #004080
+  picture red
+  fly 3
+  hold 1
+  point 0 0 1 #ff0000
+  picture green
+  fly 2
+  hold 0
+  travel #000000
+  point 1 0 1 #00c800
+  """
+
 test "a drone travels in its picture's color, or else in the show's" with scenarios {
   with_tool(() => {
-    write_file(
-      "a.show",
-      """
-        drones 1
-        separation 2
-        speed 5
-        travel #004080
-        picture red
-        fly 3
-        hold 1
-        point 0 0 1 #ff0000
-        picture green
-        fly 2
-        hold 0
-        travel #000000
-        point 1 0 1 #00c800
-        """,
-    )
-
     stdout = """
       1. launch -> red: ok, flies 3 s from 0 s
       2. red -> green: ok, flies 2 s from 4 s
@@ -392,7 +394,7 @@ test "a drone travels in its picture's color, or else in the show's" with scenar
 
       """
 
-    expect run_command("plan a.show out --width 16") == CommandResult { stdout }
+    expect plan_text(red_then_green) == CommandResult { stdout }
     colors = traced_colors(1)
     expect colors.size == 257 and colors[..2] == ["#000000", "#000204"]
     expect colors[31] == "#003e7c" and colors[32..=64].all(color => color == "#004080")
@@ -439,8 +441,7 @@ test "a drone that leaves or joins a picture shows the travel color, which check
 
       """
 
-    write_file("a.show", pair_and_one)
-    expect run_command("plan a.show out --width 16") == CommandResult { stdout }
+    expect plan_text(pair_and_one) == CommandResult { stdout }
     colors = traced_colors(2)
     expect colors[64..=65] == ["#0000ff", "#0706f8"]
     expect colors[96..=128].all(color => color == "#ffc000")
@@ -463,8 +464,7 @@ test "a travel color that's badly written, or is set twice, is refused" with sce
   )
 
   with_tool(() => {
-    write_file("a.show", "drones 1\nseparation 2\nspeed 5\n{lines}\n")
-    expect run_command("plan a.show out") == refusal("a.show:{complaint}")
+    expect plan_text("drones 1\nseparation 2\nspeed 5\n{lines}\n") == refusal("a.show:{complaint}")
   })
 }
 
@@ -499,12 +499,11 @@ test "the advised time leaves out a swelling that isn't needed" with scenarios {
     """
 
   with_tool(() => {
-    write_file("a.show", pair_under_star(descent, fly: 2))
-    expect run_command("plan a.show out --width 16") == CommandResult { exit_code: 1, stdout }
+    expect plan_text(pair_under_star(descent, fly: 2)) == CommandResult { exit_code: 1, stdout }
   })
 }
 
-test "and that time is enough" with scenarios {
+test "an advised time that leaves out a swelling is enough" with scenarios {
   set_time_limit(120s)
   stdout = """
     1. launch -> a: ok, flies 26 s from 0 s
@@ -515,8 +514,7 @@ test "and that time is enough" with scenarios {
     """
 
   with_tool(() => {
-    write_file("a.show", pair_under_star(descent: 1, fly: 3))
-    expect run_command("plan a.show out --width 16") == CommandResult { stdout }
+    expect plan_text(pair_under_star(descent: 1, fly: 3)) == CommandResult { stdout }
   })
 }
 
@@ -536,10 +534,7 @@ test "pictures far to each side of the audience get no warning" with scenarios {
 
     """
 
-  with_tool(() => {
-    write_file("a.show", show)
-    expect run_command("plan a.show out --width 16") == CommandResult { stdout }
-  })
+  with_tool(() => { expect plan_text(show) == CommandResult { stdout } })
 }
 
 const ahead_and_behind = """
@@ -564,12 +559,10 @@ test "plan names a picture that's out of view, whether or not the show is accept
     """
 
   with_tool(() => {
-    write_file("a.show", ahead_and_behind)
-    expect run_command("plan a.show out --width 16") == CommandResult { stdout, stderr }
+    expect plan_text(ahead_and_behind) == CommandResult { stdout, stderr }
     expect run_command("check a.show out") == CommandResult { stdout }
 
-    write_file("a.show", "{ahead_and_behind}\nfly 2")
-    hurried = run_command("plan a.show out --width 16")
+    hurried = plan_text("{ahead_and_behind}\nfly 2")
     expect hurried.exit_code == 1 and hurried.stderr == stderr
   })
 }
@@ -586,11 +579,6 @@ const bar_and_pole = """
   line 0 0 1 0 0 6 6 #00ff00
   """
 
-fn plan_bar_and_pole() -> CommandResult {
-  write_file("a.show", bar_and_pole)
-  run_command("plan a.show out --width 16")
-}
-
 test "plan reports its delays, detours and swellings" with scenarios {
   stdout = """
     1. launch -> bar: ok, flies 2 s from 0 s, 2 delayed, 3 detoured
@@ -600,7 +588,7 @@ test "plan reports its delays, detours and swellings" with scenarios {
 
     """
 
-  with_tool(() => { expect plan_bar_and_pole() == CommandResult { stdout } })
+  with_tool(() => { expect plan_text(bar_and_pole) == CommandResult { stdout } })
 }
 
 test "check finds flights that climb or descend too fast, and gives no advice" with scenarios {
@@ -616,7 +604,7 @@ test "check finds flights that climb or descend too fast, and gives no advice" w
     """
 
   with_tool(() => {
-    expect plan_bar_and_pole().exit_code == 0
+    expect plan_text(bar_and_pole).exit_code == 0
     write_file("strict.show", "climb 3\ndescent 3\n{bar_and_pole}")
     expect run_command("check strict.show out") == CommandResult { exit_code: 1, stdout }
   })
@@ -632,7 +620,7 @@ test "a show that's refused leaves the earlier plan's flights for check" with sc
     """
 
   with_tool(() => {
-    expect plan_bar_and_pole().exit_code == 0
+    expect plan_text(bar_and_pole).exit_code == 0
     write_file("bad.show", bar_and_pole.replace("0 0 6 6", "0 0 5.995 6"))
     expect run_command("plan bad.show out --width 16")
       == refusal("bad.show:9: a point is 0.999 m from one on line 9, and the separation is 1.000 m")
@@ -668,7 +656,7 @@ test "an area with no room to pass is called too tight, and gets no flights" wit
     """
 
   with_tool(() => {
-    expect plan_bar_and_pole().exit_code == 0
+    expect plan_text(bar_and_pole).exit_code == 0
     write_file("tight.show", show)
     expect run_command("plan tight.show out --width 16") == CommandResult { exit_code: 1, stdout }
     expect run_command("check a.show out")
@@ -689,7 +677,7 @@ test "a climb that takes longer than a transition can is told what it may need" 
     """
 
   with_tool(() => {
-    write_file("a.show", "{settings}\npicture high\nfly 600\npoint 0 0 1000 #ffffff")
-    expect run_command("plan a.show out --width 16") == CommandResult { exit_code: 1, stdout }
+    expect plan_text("{settings}\npicture high\nfly 600\npoint 0 0 1000 #ffffff")
+      == CommandResult { exit_code: 1, stdout }
   })
 }
