@@ -135,20 +135,35 @@ test "a time that has worked in an area is enough, and so is any longer one" (se
   expect patient.legs(0).sum(leg => leg.beats) == 2 * seconds
 }
 
-// With these seeds, the search fails in 6 s and succeeds at the planner's own pace.
+// In about one of 20 of these drawn transitions, the search fails in 3 s and succeeds in less.
+// Which ones those are is luck, so the test draws until it has met three.
 test "a quicker solution is used for a longer time, and the drones then wait" {
-  var rng = random.new(each(3843, 4203, 4346))
-  area = Area { fence: box_fence(0, 0, 2000, 2000), ceiling: 3000 }
-  limits = Limits { ..usual_limits, speed: 1500, area }
-  starts = rng.sample(block(3, 3, 2, 1000), 6)
-  ends = rng.sample(block(3, 2, 4, 1000), 6)
-  transition = plan(starts, ends, limits, 6 * 32)
-  expect can_be_flown(transition.routes, limits)
-  for place, destination in transition.destinations {
-    [trip, wait] = transition.legs(place) else panic("it should have a trip and a wait")
-    expect trip.end == ends[destination] and wait.start == trip.end
-    expect wait.segments() == [:hover(6 * 32 - trip.beats * 16)]
+  set_time_limit(120s)
+  limits = Limits {
+    ..usual_limits,
+    area: Area { fence: box_fence(0, 0, 2000, 2000), ceiling: 3000 },
   }
+
+  var early_arrivals = 0
+  for seed in 0..400 {
+    var rng = random.new(seed)
+    starts = rng.sample(block(3, 3, 2, 1000), 8)
+    ends = rng.sample(block(3, 2, 4, 1000), 8)
+    transition = plan(starts, ends, limits, 3 * 32)
+    if transition.routes[0].beats * 16 == 3 * 32 { continue }
+
+    expect can_be_flown(transition.routes, limits)
+    for place, destination in transition.destinations {
+      [trip, wait] = transition.legs(place) else panic("it should have a trip and a wait")
+      expect trip.end == ends[destination] and wait.start == trip.end
+      expect wait.segments() == [:hover(3 * 32 - trip.beats * 16)]
+    }
+
+    early_arrivals += 1
+    if early_arrivals == 3 { break }
+  }
+
+  expect early_arrivals == 3
 }
 
 // The two drones are at opposite corners of a square, and there's no room to swing around each
