@@ -8,11 +8,9 @@ import ./area { Area }
 import ./player { Player }
 import ./route { Route, ticks_per_beat }
 import ./show { Limits, Separation }
-import ./space { Point, max_coordinate, ticks_per_second }
+import ./space { Lane, Point, ticks_per_second }
 
 const group_size = 16
-
-type Lane = i32 where -max_coordinate <= it <= max_coordinate
 
 // A drone's x, y and z after each tick of one beat.
 pub type Stretch = [[Lane; ticks_per_beat]; 3]

@@ -4,7 +4,7 @@
 // in step never come closer than 1 / √2 of their formations' spacing (Turpin, Michael and Kumar,
 // 2014), so few of them need a delay or a detour.
 import ./flight { max_drones }
-import ./space { Point, max_coordinate }
+import ./space { Lane, Point }
 
 // An auction ends within one ε for each bidder of the best total. Costs are multiplied by more than
 // the number of bidders, so the last auction, whose ε is 1, finds the best one exactly.
@@ -12,8 +12,6 @@ const cost_scale = 4096
 const epsilon_divisor = 6
 
 expect cost_scale > max_drones
-
-type Lane = i32 where -max_coordinate <= it <= max_coordinate
 
 // Prices differ by at most a few times the largest cost, which is under 2^60.
 type Price = Int where 0 <= it <= 1 << 62

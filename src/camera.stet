@@ -2,7 +2,12 @@
 import ./show { Show }
 import ./space { Bounds, Point }
 
-pub const aspect_ratio = 16.0 / 9.0
+// Every view has this shape.
+const frame_across = 16
+const frame_high = 9
+const aspect_ratio = F64(frame_across) / F64(frame_high)
+
+pub fn frame_height(width: Int) -> Int { width * frame_high / frame_across }
 
 // These are in millimeters.
 const eye_height = 1700.0

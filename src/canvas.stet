@@ -1,6 +1,6 @@
 // A photograph that's being exposed. Light adds up, and the brightest burns out to white.
 import ./camera { Camera, Sighting }
-import ./png { Image, Side }
+import ./png { Dimension, Image }
 import ./space { Color, Point }
 
 // A glow is drawn out to this many times the radius of its core.
@@ -12,13 +12,13 @@ const ground_color = Color(5, 8, 7)
 
 pub type Canvas {
   camera: Camera,
-  width: Side,
-  height: Side,
+  width: Dimension,
+  height: Dimension,
   lamp_radius: F64,  // in millimeters
   light: List<[F32; 3]>,
 }
 
-pub fn Canvas.new(camera: Camera, width: Side, height: Side, lamp_radius: F64) -> Canvas {
+pub fn Canvas.new(camera: Camera, width: Dimension, height: Dimension, lamp_radius: F64) -> Canvas {
   Canvas { camera, width, height, lamp_radius, light: List.filled(width * height, [F32(0); 3]) }
 }
 

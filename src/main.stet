@@ -85,7 +85,9 @@ claim never uses files except [
   io.lock,
   output.clear,
   output.save_flights,
-  save_views,
+  output.save_view,
+  output.save_site,
+  save_film,
   output.finish,
 ]
 
@@ -147,14 +149,23 @@ fn plan_show(path: Path, folder: Path, options: ViewOptions) -> u8 {
 
   output.clear(folder)
   if verdict.is_accepted() { output.save_flights(folder, files) }
-  save_views(folder, show, verdict, options)
+
+  photographer = Photographer(show, options.width)
+  save_scene_views(folder, show, verdict, photographer)
+  warn_of_points_out_of_view(show, photographer)
+  if not show.limits.area.is_open() {
+    output.save_site(folder, site_view.draw(verdict, show.limits, options.width))
+  }
+
+  if options.film { save_film(folder, verdict, photographer) }
+
   output.finish(folder, text)
   io.write_stdout(text)
   if verdict.is_accepted() { accepted } else { rejected }
 }
 
-fn save_views(folder: Path, show: Show, verdict: Verdict, options: ViewOptions) {
-  photographer = Photographer(show, options.width)
+// Saves the trails of each transition, and the picture that it leads to.
+fn save_scene_views(folder: Path, show: Show, verdict: Verdict, photographer: Photographer) {
   var fleet = Fleet(verdict.performance.flights)
   for index, scene in verdict.performance.scenes {
     faults = verdict.findings.filter(finding => finding.scene == index)
@@ -164,21 +175,19 @@ fn save_views(folder: Path, show: Show, verdict: Verdict, options: ViewOptions) 
       output.save_view(folder, :picture, index, scene.name, photographer.picture(fleet))
     }
   }
+}
 
+fn warn_of_points_out_of_view(show: Show, photographer: Photographer) {
   for picture in show.pictures {
     unseen = photographer.points_out_of_view(picture)
     if unseen == 0 { continue }
     points = unseen.with_noun("point", "points")
     io.print_error("lanterns: picture {picture.name} has {points} out of view")
   }
+}
 
-  if not show.limits.area.is_open() {
-    output.save_site(folder, site_view.draw(verdict, show.limits, options.width))
-  }
-
-  if options.film {
-    io.save_with(output.film_path(folder), add => photographer.film(verdict.performance, add))
-  }
+fn save_film(folder: Path, verdict: Verdict, photographer: Photographer) {
+  io.save_with(output.film_path(folder), add => photographer.film(verdict.performance, add))
 }
 
 fn check_show(path: Path, folder: Path) -> u8 {

@@ -13,10 +13,11 @@ const end_of_block = 256
 const shortest_match = 3
 const longest_match = 258
 
-pub type Side = Int where 1 <= it <= 4096
+// An image's width or height, in pixels.
+pub type Dimension = Int where 1 <= it <= 4096
 
 // `rgb` has the rows from the top down.
-pub data Image { width: Side, height: Side, rgb: List<u8> }
+pub data Image { width: Dimension, height: Dimension, rgb: List<u8> }
   where rgb.size == width * height * bytes_per_pixel
 
 pub fn encode(image: Image) -> List<u8> {
@@ -44,7 +45,7 @@ pub fn film_frame(index: Size, image: Image, numerator: u16, denominator: u16) -
 
 pub fn film_end() -> List<u8> { chunk("IEND", []) }
 
-fn header(width: Side, height: Side) -> List<u8> {
+fn header(width: Dimension, height: Dimension) -> List<u8> {
   (bit_depth, truecolor) = (u8(8), u8(2))
   fields = concat([u32(width).be_bytes(), u32(height).be_bytes(), [bit_depth, truecolor, 0, 0, 0]])
   signature + chunk("IHDR", fields)

@@ -2,12 +2,13 @@
 import math { tau }
 import ./area { Side }
 import ./audit { Verdict }
+import ./camera { frame_height }
 import ./fleet { Fleet }
-import ./png { Image }
+import ./png { Dimension, Image }
 import ./schedule { Performance }
 import ./show { Limits }
 import ./space { Bounds, Color, Point, meters }
-import ./views { Width, site_of }
+import ./views { Width, position_of }
 
 const paper = Color(255, 255, 255)
 const path_ink = Color(110, 150, 215)
@@ -36,7 +37,7 @@ pub fn draw(verdict: Verdict, limits: Limits, width: Width) -> Image {
     }
 
     for finding in verdict.findings {
-      if finding.tick == tick { faults.push(site_of(finding.fault, fleet)) }
+      if finding.tick == tick { faults.push(position_of(finding.fault, fleet)) }
     }
   }
 
@@ -75,7 +76,7 @@ data Position { x: F64, y: F64 }
 
 type Sheet {
   width: Width,
-  height: png.Side,
+  height: Dimension,
   center: Point,
   zoom: F64,  // pixels to a millimeter
   pen: F64,   // the width of a bold line, in pixels
@@ -84,7 +85,7 @@ type Sheet {
 
 // `least_span` keeps the zoom finite for a show that only goes straight up.
 fn Sheet.new(bounds: Bounds, least_span: Int, width: Width) -> Sheet {
-  height = width * 9 / 16
+  height = frame_height(width)
   span = bounds.high.minus(bounds.low)
   zoom = fill
     * min(F64(width) / F64(max(span.x, least_span)), F64(height) / F64(max(span.y, least_span)))

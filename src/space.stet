@@ -9,6 +9,9 @@ pub const max_coordinate = 1 << 22
 
 pub type Coordinate = Int where -max_coordinate <= it <= max_coordinate
 
+// A coordinate in 32 bits, so that many fit in one of the processor's vectors.
+pub type Lane = i32 where -max_coordinate <= it <= max_coordinate
+
 // As the audience sees it, x is to the right, y is away from them and z is up from the ground.
 pub data Point { x: Coordinate, y: Coordinate, z: Coordinate }
 

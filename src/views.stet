@@ -1,10 +1,10 @@
 // Draws what the audience sees, from the flights that were played back.
 import parallel
-import ./camera { Camera }
+import ./camera { Camera, frame_height }
 import ./canvas { Canvas }
 import ./findings { Fault, Finding }
 import ./fleet { Fleet }
-import ./png { Image, Side }
+import ./png { Dimension, Image }
 import ./schedule { Performance, Scene }
 import ./show { Picture, Show, Spot }
 import ./space { Point, dark, ticks_per_second }
@@ -21,8 +21,8 @@ pub fn Photographer.new(show: Show, width: Width) -> Photographer {
   Photographer { camera: Camera(show), width, lamp_radius: F64(show.limits.separation) / 4.5 }
 }
 
-fn Photographer.blank(self, width: Side) -> Canvas {
-  Canvas(@camera, width, width * 9 / 16, @lamp_radius)
+fn Photographer.blank(self, width: Dimension) -> Canvas {
+  Canvas(@camera, width, frame_height(width), @lamp_radius)
 }
 
 fn lamps(fleet: Fleet) -> List<Spot> {
@@ -35,7 +35,7 @@ fn lamps(fleet: Fleet) -> List<Spot> {
   lit
 }
 
-fn Photographer.snapshot(self, lit: [Spot], width: Side) -> Image {
+fn Photographer.snapshot(self, lit: [Spot], width: Dimension) -> Image {
   var canvas = @blank(width)
   for spot in lit { canvas.add_lamp(spot.at, spot.color) }
   canvas.develop()
@@ -56,7 +56,7 @@ pub fn Photographer.trails(self, edit fleet: Fleet, scene: Scene, faults: [Findi
   for tick in scene.departure..=scene.arrival {
     fleet.advance_to(tick)
     for finding in faults {
-      if finding.tick == tick { canvas.add_marker(site_of(finding.fault, fleet)) }
+      if finding.tick == tick { canvas.add_marker(position_of(finding.fault, fleet)) }
     }
 
     if tick % ticks_per_streak != 0 { continue }
@@ -71,7 +71,7 @@ pub fn Photographer.trails(self, edit fleet: Fleet, scene: Scene, faults: [Findi
   canvas.develop()
 }
 
-pub fn site_of(fault: Fault, fleet: Fleet) -> Point {
+pub fn position_of(fault: Fault, fleet: Fleet) -> Point {
   match fault {
     :near_miss(miss) => fleet.positions[miss.first]
     :speeding(drone, _) | :underground(drone, _) | :stray_light(drone) | :out_of_area(drone, _) =>
