@@ -137,10 +137,7 @@ or a long trip. If a quicker one works, the drones arrive early and wait. So onc
 solved in one of those times, or in an advised one, more time never breaks it.
 
 **Spares** wait in a wall behind the picture if all of it fits, and otherwise at free places near the
-picture's middle or over the pads. If `plan` found no room for them, it would name the picture, exit
-with 2 and leave the folder's files alone. But that takes a pad or a point outside the area, which is
-refused first, so it can't happen to a show that's valid. Pads are two separations apart, so each
-point can crowd the place over at most one of them, which leaves a place for every spare.
+picture's middle or over the pads.
 
 ## What's proved
 

@@ -29,17 +29,15 @@ pub fn launch_pads(drones: FleetSize, separation: Separation) -> List<Spot> {
 
 fn columns_for(count: Int) -> Int { (count - 1).isqrt() + 1 }
 
-pub data NoRoom { picture: Text }
-
 // Returns the picture's points, and then a dark place for each spare drone.
-pub fn with_spares(picture: Picture, show: Show) -> List<Spot> fails NoRoom {
+pub fn with_spares(picture: Picture, show: Show) -> List<Spot> {
   spares = show.drones - picture.spots.size
   if spares == 0 { return picture.spots }
 
   points = picture.spots.map(spot => spot.at)
   var places = wall(Bounds.of(points), spares, show.limits.separation)
   if not places.all(place => show.limits.area.holds(place)) {
-    places = find_room(points, spares, show) else fail NoRoom { picture: picture.name }
+    places = find_room(points, spares, show)
   }
 
   picture.spots + places.map(at => Spot { at, color: dark })
@@ -62,11 +60,7 @@ fn wall(bounds: Bounds, spares: Size, separation: Separation) -> List<Point> {
 
 // Returns the places that are nearest to a picture's middle, of those that give its points the most
 // room.
-//
-// There's always room if the pads and the points are in the area. The sites include one over each
-// pad, at the height of the picture's middle. Those are two separations apart, so each point can
-// crowd only one, which leaves one for every spare.
-fn find_room(points: [Point], spares: Size, show: Show) -> List<Point>? {
+fn find_room(points: [Point], spares: Size, show: Show) -> List<Point> {
   middle = Bounds.of(points).center()
   sites = sites_around(middle, show).sorted_by(site => (site.distance_squared(middle), -site.y))
   for percent in spare_clearances {
@@ -79,7 +73,10 @@ fn find_room(points: [Point], spares: Size, show: Show) -> List<Point>? {
     }
   }
 
-  none
+  // The sites include one over each pad, at the height of the picture's middle, and those are in
+  // the area since the parser refuses a pad or a point that isn't. They're two separations apart,
+  // so at the last clearance each point can crowd only one, which leaves one for every spare.
+  panic("a valid show has room for its spares")
 }
 
 // Returns the area's part of a lattice that lines up with the pads, both near a point and over

@@ -65,8 +65,3 @@ test "spares find room even in a flat area that's no wider than the pads" (seed:
   expect places.size == drones and places[..points.size] == points and is_spaced(places, 1000)
   expect places.all(at => at.x.abs() <= half and at.y.abs() <= half and at.z == 100)
 }
-
-test "a picture is named if there's no room for its spares, which takes a pad outside the fence" {
-  area = Area { fence: box_fence(0, 0, 1, 1), ceiling: 100 }
-  expect places_in(area, 2, [Point(0, 0, 100)]) fails NoRoom { picture: "dots" }
-}

@@ -6,7 +6,6 @@ import ./audit { Verdict, audit }
 import ./between_ticks { never_collide }
 import ./fleet { Fleet }
 import ./flight_file
-import ./formation { NoRoom }
 import ./light { Light }
 import ./output
 import ./planner
@@ -139,10 +138,7 @@ fn plan_show(path: Path, folder: Path, options: ViewOptions) -> u8 {
     fail BadInput { message: "{path}: the report would overwrite the show" }
   }
 
-  plan = planner.plan(show) catch NoRoom(no_room) {
-    fail BadInput { message: "{path}: the area has no room for the spares of {no_room.picture}" }
-  }
-
+  plan = planner.plan(show)
   files = plan.flights.map(flight_file.pack)
   verdict = audit(show, files) catch misfit { panic("a planned flight is wrong: {misfit.message}") }
   text = report.write(show, files, verdict, plan.summaries)
