@@ -17,13 +17,13 @@ None.
 11. Every picture is wholly in its view, or `plan` says that it isn't.
 
 ## Other rules
-- Drones start dark on a square of pads around the origin, two separations apart. The show ends with a landing, in which a drone may take any pad.
-- Spare drones wait in a wall four separations behind the picture. If any of that wall would be outside the fence, above the ceiling or below the floor, even over a pad, they wait elsewhere in the area. They then keep two separations from the picture, or as little as one if they must, and may be in front of it.
+- In the landing, a drone may take any pad.
+- The spares' wall is four separations behind the picture, and doesn't fit if any of it is below the floor, even over a pad. Spares that wait elsewhere keep two separations from the picture, or as little as one if they must, and may be in front of it.
 - In a transition with no travel color, lit drones dim to 40%. A drone that becomes a spare takes a second to fade out, and one that joins the next picture lights up on its way.
-- If delays and detours can't clear a transition, its formations swell before the trip and shrink after it, when there's time for that. The drones may then pause for under 4 s after the trip. In an area, a formation moves away from the edges to swell, and swells less along an axis that has no room.
+- Formations swell only when there's time for it, and the drones may then pause for under 4 s after the trip. In an area, a formation moves away from the edges to swell, and swells less along an axis that has no room.
 - With a floor, the whole fleet climbs to it together and stops before it sets off, and it lands in the same way. No drone goes below it in between.
 - Drones that arrive early wait dimmed, or in the travel color.
-- A transition that needs more than 600 s is told "it may need N s", even in an area.
+- Even in an area, a transition that needs more than 600 s is told "it may need N s", and not that the area is too tight.
 - Places are whole millimeters, so a drone that starts or ends on a slanted side of the fence may get a detour. A point in a needle-sharp corner may be out of reach, by 0.001 m.
 - Spare time doesn't raise the budget of the search for delays and detours, so a crowded transition with a long `fly` is likelier to swell.
 - The same show always gets the same flights.
